@@ -1,0 +1,86 @@
+import ./world { Exit, GateId }
+
+test "a world has areas, finds, paths, drops and gates, in any order" {
+  world = read_world("""
+    world Tiny: a test
+    gate Door: Hall <-> Vault needs Key + Lamp | Bomb
+    gate Chute: Vault -> Yard needs Lamp
+    path Yard <-> Hall
+    drop Yard -> Vault
+    start Hall
+    area Yard: Key, Lamp
+    area Hall
+    area Vault: Bomb
+    """)
+
+  (yard, hall, vault) = (AreaId(0), AreaId(1), AreaId(2))
+  (key, lamp, bomb) = (FindId(0), FindId(1), FindId(2))
+  expect world.title == "Tiny: a test" and world.start == hall
+  expect world.finds.map(find => find.name) == ["Key", "Lamp", "Bomb"]
+  expect world.areas == [
+    Area { name: "Yard", finds: [key, lamp], exits: [Exit { to: hall }, Exit { to: vault }] },
+    Area { name: "Hall", exits: [Exit { to: vault, gate: GateId(0) }, Exit { to: yard }] },
+    Area {
+      name: "Vault",
+      finds: [bomb],
+      exits: [Exit { to: hall, gate: GateId(0) }, Exit { to: yard, gate: GateId(1) }],
+    },
+  ]
+
+  expect world.gates == [
+    Gate {
+      name: "Door",
+      from: hall,
+      to: vault,
+      is_one_way: false,
+      key_sets: [[key, lamp], [bomb]],
+    },
+    Gate { name: "Chute", from: vault, to: yard, is_one_way: true, key_sets: [[lamp]] },
+  ]
+}
+
+test "comments, spacing and case don't matter" {
+  world = read_world(
+    "\u{feff}#note\r\n\r\n start  room #3 # here\r\narea\tRoom  #3:Key,KEY\narea B: key\npath b<->ROOM #3"
+  )
+
+  expect world.areas.map(area => area.name) == ["Room #3", "B"]
+  expect world.finds == [Find { name: "Key" }]
+  expect world.areas.all(area => area.finds == [FindId(0)] and area.exits.size == 1)
+}
+
+// Returns what's wrong with a line that follows three good ones.
+fn complaint(line: Str) -> Text {
+  _ = read_world("start A\narea A: Key\narea B\n{line}") catch mistake {
+    expect mistake.line == 4
+    return mistake.message
+  }
+
+  "nothing"
+}
+
+test "a mistake is reported with its line" {
+  gate_form = "expected gate NAME: AREA <-> AREA needs ABILITY + ABILITY | ABILITY"
+  expect complaint("room C") == `expected world, start, area, path, drop or gate, but found "room"`
+  expect complaint("area a") == `the area "a" is listed twice`
+  expect complaint("area C: Map,") == "expected area NAME, or area NAME: FIND, FIND"
+  expect complaint("area C, D") == `the name "C, D" can't contain ","`
+  expect complaint("area C: Bow + Arrow") == `the name "Bow + Arrow" can't contain "+"`
+  expect complaint("start B") == "there's already a start line"
+  expect complaint("world") == "expected world TITLE"
+  expect complaint("path A -> B") == "expected path AREA <-> AREA"
+  expect complaint("drop A <-> B") == "expected drop AREA -> AREA"
+  expect complaint("path A <-> C") == `no area is named "C"`
+  expect complaint("drop A -> a") == "a drop has to join two different areas"
+  expect complaint("gate G: A <-> B") == gate_form
+  expect complaint("gate A <-> B needs Key") == gate_form
+  expect complaint("gate G: A <-> B needs Key |") == gate_form
+  expect complaint("gate G: A <-> B needs Key | Kye") == `no area holds "Kye"`
+}
+
+expect read_world(each("", "area A")) fails Mistake { line: none, .. }
+
+test "no text makes the reader panic" (lines: List<(Keyword, Text)>) {
+  text = lines.map(((keyword, rest)) => "{keyword.name} {rest}").join("\n")
+  _ = read_world(text) catch _ { return }
+}
