@@ -1,0 +1,131 @@
+// Random worlds, and a slow model of exploring them that shares no code with the program.
+
+import random
+
+pub data Link {
+  name: Text,
+  from: Text,
+  to: Text,
+  is_one_way: Bool,
+  key_sets: List<List<Text>>,  // This is empty for a path or a drop.
+}
+
+// Exploring starts in the first area.
+pub data Sketch { areas: List<Text>, finds: List<(Text, Text)>, links: List<Link> }
+
+// Most links join areas that are listed close together, which makes for many waves.
+pub fn random_sketch(seed: u64) -> Sketch {
+  var rng = random.new(seed)
+  areas = List.filled_by(2 + rng.below(11), at => "A{at}")
+  var sketch = Sketch { areas, finds: [], links: [] }, placed = List<(Int, Text)>()
+  for at, area in areas {
+    for _ in 0..(if at == 0 { 1 } else { 0 }) + rng.below(3) {
+      find = "K{rng.below(12)}"
+      sketch.finds.push((area, find))
+      placed.push((at, find))
+    }
+  }
+
+  for at in 1..areas.size + rng.below(areas.size) {
+    to = if at < areas.size { at } else { 1 + rng.below(areas.size - 1) }
+    from = if rng.below(3) == 0 { rng.below(to) } else { to - 1 }
+    var key_sets = List<List<Text>>()
+    for _ in 0..[0, 0, 1, 1, 1, 2][rng.below(6)] {
+      choices = if rng.below(5) == 0 {
+        placed
+      } else {
+        placed.filter(find => find.0 < to).last_items(3)
+      }
+
+      key_sets.push(List.filled_by(1 + rng.below(2), _ => choices[rng.below(choices.size)].1))
+    }
+
+    (first, second) = if rng.below(5) == 0 { (to, from) } else { (from, to) }
+    is_one_way = rng.below(4) == 0
+    sketch.links.push(Link {
+      name: "G{at}",
+      from: areas[first],
+      to: areas[second],
+      is_one_way,
+      key_sets,
+    })
+  }
+
+  sketch
+}
+
+pub fn Sketch.finds_in(self, area: Str) -> List<Text> {
+  @finds.filter(find => find.0 == area).map(find => find.1)
+}
+
+pub fn Sketch.gates(self) -> List<Link> { @links.filter(link => not link.key_sets.is_empty()) }
+
+pub fn Sketch.without(self, gate: Link) -> Sketch {
+  Sketch { ..self, links: @links.filter(link => link.name != gate.name) }
+}
+
+// Writes the world file.
+pub fn Sketch.source(self) -> Text {
+  var text = "start {@areas[0]}\n"
+  for area in @areas {
+    finds = @finds_in(area).join(", ")
+    text.add(if finds.is_empty() { "area {area}\n" } else { "area {area}: {finds}\n" })
+  }
+
+  for link in @links {
+    needs = link.key_sets.map(keys => keys.join(" + ")).join(" | ")
+    ends = if link.is_one_way { "{link.from} -> {link.to}" } else { "{link.from} <-> {link.to}" }
+    text.add(
+      if not needs.is_empty() {
+        "gate {link.name}: {ends} needs {needs}\n"
+      } else if link.is_one_way {
+        "drop {ends}\n"
+      } else {
+        "path {ends}\n"
+      }
+    )
+  }
+
+  text
+}
+
+pub fn Link.is_open(self, held: Set<Text>) -> Bool {
+  @key_sets.is_empty() or @key_sets.any(keys => keys.all(key => held.has(key)))
+}
+
+// The areas that a player can walk to without picking anything up.
+pub fn Sketch.walk(self, from: Str, held: Set<Text>) -> Set<Text> {
+  var reached = Set<Text>()
+  _ = reached.add(from)
+  for _ in @areas {
+    for link in @links {
+      if not link.is_open(held) { continue }
+      if reached.has(link.from) { _ = reached.add(link.to) }
+      if reached.has(link.to) and not link.is_one_way { _ = reached.add(link.from) }
+    }
+  }
+
+  reached
+}
+
+// The first wave that reaches each area and each find, by name.
+pub fn Sketch.waves(self) -> Map<Text, Int> {
+  var waves = Map<Text, Int>(), held = Set<Text>()
+  for wave in 1..=@areas.size {
+    for area in @walk(@areas[0], held) {
+      for name in [area] + @finds_in(area) {
+        if not waves.has(name) { waves[name] = wave }
+      }
+
+      held.extend(@finds_in(area))
+    }
+  }
+
+  waves
+}
+
+// The finds of the waves before this one.
+pub fn Sketch.held_in(self, wave: Int) -> Set<Text> {
+  waves = @waves()
+  Set.of(@finds.map(find => find.1).filter(find => waves.get(find) is some(found) and found < wave))
+}
