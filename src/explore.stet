@@ -1,6 +1,11 @@
 // Explores a world in waves. In each wave the player goes everywhere that the finds of earlier
 // waves let her, so what she picks up in one wave opens gates in the next.
 
+part proofs/explore
+
+import ./reach {
+  can_cross, can_fetch, can_walk, exits_of, finds_of, is_findable, is_reachable, key_sets_of,
+}
 import ./world { AreaId, Exit, FindId, Gate, GateId, World }
 
 pub data Visit {
@@ -19,6 +24,26 @@ pub data Exploration {
   pickups: SideTable<FindId, Pickup?>,
 }
 
+pub spec fn Exploration.visit_of(self, area: AreaId) -> Visit? {
+  if Int(area) < @visits.items.size { @visits[area] } else { none }
+}
+
+pub spec fn Exploration.pickup_of(self, find: FindId) -> Pickup? {
+  if Int(find) < @pickups.items.size { @pickups[find] } else { none }
+}
+
+// Each area and each find is in the earliest wave that can reach it, and has no wave if none can.
+pub spec fn Exploration.is_exact(self, world: World, removed: GateId?) -> Bool {
+  (every area: AreaId, wave: Int {
+    (@visit_of(area) is some(visit) and visit.wave <= wave)
+      == is_reachable(world, removed, area, wave)
+  })
+    and every find: FindId, wave: Int {
+      (@pickup_of(find) is some(pickup) and pickup.wave <= wave)
+        == is_findable(world, removed, find, wave)
+    }
+}
+
 pub fn Exploration.has_reached(self, area: AreaId) -> Bool { @visits[area] is not none }
 
 pub fn Exploration.has_reached_by(self, area: AreaId, wave: Int) -> Bool {
@@ -27,35 +52,102 @@ pub fn Exploration.has_reached_by(self, area: AreaId, wave: Int) -> Bool {
 
 // Whether all of these abilities were found before the wave.
 pub fn Exploration.holds(self, keys: [FindId], wave: Int) -> Bool {
+  claim result == every key in keys { @is_found_before(key, wave) }
+
   keys.all(key => @pickups[key] is some(pickup) and pickup.wave < wave)
 }
 
 pub fn Exploration.can_open(self, gate: Gate, wave: Int) -> Bool {
+  claim result == any keys in gate.key_sets {
+    every key in keys { @is_found_before(key, wave) }
+  }
+
   gate.key_sets.any(keys => @holds(keys, wave))
 }
 
 fn Exploration.can_pass(self, world: World, removed: GateId?, exit: Exit, wave: Int) -> Bool {
+  claim result == @is_passable(world, removed, exit, wave)
+
   gate = exit.gate else return true
   removed != gate and @can_open(world.gates[gate], wave)
 }
 
 fn Exploration.enter(edit self, world: World, area: AreaId, visit: Visit) {
+  proved require @is_ordered(visit.wave), @has_right_pickups(world), @visit_of(area) is none
+  proved require visit.wave >= 1, visit.rank == @order.size
+  claim @order == old @order + [area]
+  claim every other: AreaId {
+    @visit_of(other) == if other == area { visit } else { (old self).visit_of(other) }
+  }
+
+  claim @extends(old self, visit.wave)
+  claim @is_ordered(visit.wave)
+  claim @has_right_pickups(world)
+
   @order.push(area)
   @visits[area] = visit
-  for find in world.areas[area].finds {
+  finds = world.areas[area].finds
+  for at, find in finds {
+    invariant every other: FindId {
+      @pickup_of(other)
+        == if (old self).pickup_of(other) is none and finds[..at].has(other) {
+          Pickup { wave: visit.wave, area }
+        } else {
+          (old self).pickup_of(other)
+        }
+    }
+
     if @pickups[find] is none { @pickups[find] = Pickup { wave: visit.wave, area } }
+  }
+}
+
+fn Exploration.try_exits(edit self, world: World, removed: GateId?, from: AreaId, wave: Int) {
+  proved require @is_consistent(world, removed, wave), @visit_of(from) is not none
+  claim @is_consistent(world, removed, wave),
+    @extends(old self, wave),
+    (old @order).is_prefix_of(@order)
+  claim @has_tried(world, removed, exits_of(world, from), wave)
+
+  exits = world.areas[from].exits
+  for at, exit in exits {
+    invariant @is_consistent(world, removed, wave),
+      @extends(old self, wave),
+      (old @order).is_prefix_of(@order)
+    invariant @has_tried(world, removed, exits[..at], wave)
+
+    if not @has_reached(exit.to) and @can_pass(world, removed, exit, wave) {
+      spec before = self
+      proof step_is_sound(self, world, removed, from, exit, wave)
+      @enter(world, exit.to, Visit { wave, rank: @order.size, from, gate: exit.gate })
+      proof stays_tried(before, self, world, removed, exits[..at], wave)
+    }
   }
 }
 
 // Searches breadth first from all the areas that have been reached.
 fn Exploration.flood(edit self, world: World, removed: GateId?, wave: Int) {
+  proved require wave >= 1, @is_consistent(world, removed, wave)
+  claim @is_consistent(world, removed, wave),
+    @extends(old self, wave),
+    (old @order).is_prefix_of(@order)
+  claim @is_closed(world, removed, wave)
+
   var next = 0
   while next < @order.size {
-    from = @order[next]
-    for exit in world.areas[from].exits {
-      if not @has_reached(exit.to) and @can_pass(world, removed, exit, wave) {
-        @enter(world, exit.to, Visit { wave, rank: @order.size, from, gate: exit.gate })
-      }
+    invariant 0 <= next <= @order.size
+    invariant @is_consistent(world, removed, wave),
+      @extends(old self, wave),
+      (old @order).is_prefix_of(@order)
+    invariant every rank in 0..next {
+      @has_tried(world, removed, exits_of(world, @order[rank]), wave)
+    }
+
+    spec before = self
+    @try_exits(world, removed, @order[next], wave)
+    prove every rank in 0..next {
+      @has_tried(world, removed, exits_of(world, @order[rank]), wave)
+    } by {
+      stays_tried(before, self, world, removed, exits_of(world, @order[rank]), wave)
     }
 
     next += 1
@@ -64,6 +156,8 @@ fn Exploration.flood(edit self, world: World, removed: GateId?, wave: Int) {
 
 // Waves are numbered from 1. A gate that's `removed` is a wall, in both directions.
 pub fn explore(world: World, removed: GateId? = none) -> Exploration {
+  claim result.is_exact(world, removed)
+
   var exploration = Exploration {
     order: [],
     visits: SideTable.filled(world.areas, none),
@@ -74,9 +168,27 @@ pub fn explore(world: World, removed: GateId? = none) -> Exploration {
   exploration.flood(world, removed, 1)
   var wave = 1
   loop {
+    invariant wave >= 1,
+      exploration.is_consistent(world, removed, wave),
+      exploration.is_visited_by(world.start, 1)
+    invariant every done: Int {
+      if done <= wave { exploration.is_closed(world, removed, done) }
+    }
+
+    spec before = exploration
     wave += 1
     reached_count = exploration.order.size
     exploration.flood(world, removed, wave)
-    if exploration.order.size == reached_count { return exploration }
+    prove every done: Int {
+      if done < wave { exploration.is_closed(world, removed, done) }
+    } by {
+      stays_closed(before, exploration, world, removed, wave, done)
+    }
+
+    if exploration.order.size == reached_count {
+      prove exploration.is_ordered(wave - 1)
+      proof last_wave_is_exact(exploration, world, removed, wave)
+      return exploration
+    }
   }
 }

@@ -1,0 +1,325 @@
+// Why the search reaches all that can be reached, and nothing else.
+
+part of explore
+
+spec fn Exploration.is_found_before(self, find: FindId, wave: Int) -> Bool {
+  @pickup_of(find) is some(pickup) and pickup.wave < wave
+}
+
+spec fn Exploration.is_visited_by(self, area: AreaId, wave: Int) -> Bool {
+  @visit_of(area) is some(visit) and visit.wave <= wave
+}
+
+spec fn Exploration.is_passable(
+  self,
+  world: World,
+  removed: GateId?,
+  exit: Exit,
+  wave: Int,
+) -> Bool {
+  gate = exit.gate else return true
+  removed != gate and any keys in key_sets_of(world, gate) {
+    every key in keys { @is_found_before(key, wave) }
+  }
+}
+
+// The order lists each visited area at its rank, and no visit is later than this wave.
+spec fn Exploration.is_ordered(self, wave: Int) -> Bool {
+  (every rank in 0..@order.size {
+    @visit_of(@order[rank]) is some(visit) and visit.rank == rank
+  })
+    and every area: AreaId {
+      if @visit_of(area) is some(visit) {
+        1 <= visit.wave <= wave and 0 <= visit.rank < @order.size and @order[visit.rank] == area
+      }
+    }
+}
+
+// Each pickup is from an area that holds the find, and no visit to such an area came sooner.
+spec fn Exploration.has_right_pickups(self, world: World) -> Bool {
+  (every find: FindId {
+    if @pickup_of(find) is some(pickup) {
+      finds_of(world, pickup.area).has(find)
+        and @visit_of(pickup.area) is some(visit)
+        and visit.wave == pickup.wave
+    }
+  })
+    and every area: AreaId {
+      if @visit_of(area) is some(visit) {
+        every find in finds_of(world, area) { @is_found_before(find, visit.wave + 1) }
+      }
+    }
+}
+
+// Each visit leans only on those of lower rank.
+spec fn Exploration.is_sound(self, world: World, removed: GateId?) -> Bool {
+  every area: AreaId {
+    if @visit_of(area) is some(visit) { can_walk(world, removed, area, visit.wave, visit.rank) }
+  }
+}
+
+spec fn Exploration.is_consistent(self, world: World, removed: GateId?, wave: Int) -> Bool {
+  @is_ordered(wave) and @has_right_pickups(world) and @is_sound(world, removed)
+}
+
+// All that's new since `before` is of this wave, and the rest is unchanged.
+spec fn Exploration.extends(self, before: Exploration, wave: Int) -> Bool {
+  (every area: AreaId {
+    @visit_of(area) == before.visit_of(area)
+      or (before.visit_of(area) is none and @visit_of(area) is some(visit) and visit.wave == wave)
+  })
+    and every find: FindId {
+      @pickup_of(find) == before.pickup_of(find)
+        or (before.pickup_of(find) is none
+          and @pickup_of(find) is some(pickup)
+          and pickup.wave == wave)
+    }
+}
+
+spec fn Exploration.has_tried(
+  self,
+  world: World,
+  removed: GateId?,
+  exits: [Exit],
+  wave: Int,
+) -> Bool {
+  every exit in exits {
+    if @is_passable(world, removed, exit, wave) { @is_visited_by(exit.to, wave) }
+  }
+}
+
+// No exit that's open in this wave leads anywhere new.
+spec fn Exploration.is_closed(self, world: World, removed: GateId?, wave: Int) -> Bool {
+  every area: AreaId {
+    if @is_visited_by(area, wave) { @has_tried(world, removed, exits_of(world, area), wave) }
+  }
+}
+
+proof fn walk_stays_possible(
+  world: World,
+  removed: GateId?,
+  area: AreaId,
+  wave: Int,
+  depth: Int,
+  later: Int,
+  deeper: Int,
+) {
+  require wave <= later, depth <= deeper
+  decreases depth
+  claim if can_walk(world, removed, area, wave, depth) {
+    can_walk(world, removed, area, later, deeper)
+  }
+
+  if depth < 0 { return }
+  prove every from: AreaId {
+    if can_walk(world, removed, from, wave, depth - 1) {
+      can_walk(world, removed, from, later, deeper - 1)
+    }
+  } by {
+    walk_stays_possible(world, removed, from, wave, depth - 1, later, deeper - 1)
+  }
+
+  prove every home: AreaId {
+    if can_walk(world, removed, home, wave - 1, depth - 1) {
+      can_walk(world, removed, home, later - 1, deeper - 1)
+    }
+  } by {
+    walk_stays_possible(world, removed, home, wave - 1, depth - 1, later - 1, deeper - 1)
+  }
+
+  prove every key: FindId {
+    if can_fetch(world, removed, key, wave - 1, depth - 1) {
+      can_fetch(world, removed, key, later - 1, deeper - 1)
+    }
+  }
+
+  prove every exit: Exit {
+    if can_cross(world, removed, exit, wave, depth - 1) {
+      can_cross(world, removed, exit, later, deeper - 1)
+    }
+  }
+}
+
+proof fn step_is_sound(
+  search: Exploration,
+  world: World,
+  removed: GateId?,
+  from: AreaId,
+  exit: Exit,
+  wave: Int,
+) {
+  require search.is_ordered(wave), search.has_right_pickups(world), search.is_sound(world, removed)
+  require search.visit_of(from) is not none, exits_of(world, from).has(exit)
+  require search.is_passable(world, removed, exit, wave)
+  claim can_walk(world, removed, exit.to, wave, search.order.size)
+
+  depth = search.order.size - 1
+  if search.visit_of(from) is some(visit) {
+    walk_stays_possible(world, removed, from, visit.wave, visit.rank, wave, depth)
+  }
+
+  prove every key: FindId {
+    if search.is_found_before(key, wave) { can_fetch(world, removed, key, wave - 1, depth) }
+  } by {
+    if search.pickup_of(key) is some(pickup) and search.visit_of(pickup.area) is some(visit) {
+      walk_stays_possible(world, removed, pickup.area, visit.wave, visit.rank, wave - 1, depth)
+    }
+  }
+
+  prove can_cross(world, removed, exit, wave, depth)
+}
+
+proof fn stays_tried(
+  before: Exploration,
+  after: Exploration,
+  world: World,
+  removed: GateId?,
+  exits: [Exit],
+  wave: Int,
+) {
+  require after.extends(before, wave), before.has_tried(world, removed, exits, wave)
+  claim after.has_tried(world, removed, exits, wave)
+
+  prove every key: FindId {
+    after.is_found_before(key, wave) == before.is_found_before(key, wave)
+  }
+}
+
+proof fn stays_closed(
+  before: Exploration,
+  after: Exploration,
+  world: World,
+  removed: GateId?,
+  wave: Int,
+  earlier: Int,
+) {
+  require after.extends(before, wave), earlier < wave, before.is_closed(world, removed, earlier)
+  claim after.is_closed(world, removed, earlier)
+
+  prove every area: AreaId {
+    after.is_visited_by(area, earlier) == before.is_visited_by(area, earlier)
+  }
+
+  prove every key: FindId {
+    after.is_found_before(key, earlier) == before.is_found_before(key, earlier)
+  }
+
+  prove every exit: Exit {
+    if after.is_passable(world, removed, exit, earlier) {
+      before.is_passable(world, removed, exit, earlier)
+    }
+  }
+}
+
+// A wave that reaches nothing new leaves nothing for a later one.
+proof fn closed_for_good(
+  search: Exploration,
+  world: World,
+  removed: GateId?,
+  wave: Int,
+  later: Int,
+) {
+  require search.is_ordered(wave - 1), search.has_right_pickups(world)
+  require search.is_closed(world, removed, wave), wave <= later
+  claim search.is_closed(world, removed, later)
+
+  prove every area: AreaId {
+    search.is_visited_by(area, later) == search.is_visited_by(area, wave)
+  }
+
+  prove every key: FindId {
+    search.is_found_before(key, later) == search.is_found_before(key, wave)
+  }
+
+  prove every exit: Exit {
+    if search.is_passable(world, removed, exit, later) {
+      search.is_passable(world, removed, exit, wave)
+    }
+  }
+}
+
+proof fn closed_is_complete(
+  search: Exploration,
+  world: World,
+  removed: GateId?,
+  area: AreaId,
+  wave: Int,
+  depth: Int,
+) {
+  require search.has_right_pickups(world), search.is_visited_by(world.start, 1)
+  require every any_wave: Int { search.is_closed(world, removed, any_wave) }
+  require wave <= Int.max_value()
+  decreases depth
+  claim if can_walk(world, removed, area, wave, depth) { search.is_visited_by(area, wave) }
+
+  if depth < 0 or wave < 1 { return }
+  prove every from: AreaId {
+    if can_walk(world, removed, from, wave, depth - 1) { search.is_visited_by(from, wave) }
+  } by {
+    closed_is_complete(search, world, removed, from, wave, depth - 1)
+  }
+
+  prove every home: AreaId {
+    if can_walk(world, removed, home, wave - 1, depth - 1) { search.is_visited_by(home, wave - 1) }
+  } by {
+    closed_is_complete(search, world, removed, home, wave - 1, depth - 1)
+  }
+
+  prove every key: FindId {
+    if can_fetch(world, removed, key, wave - 1, depth - 1) { search.is_found_before(key, wave) }
+  }
+
+  prove every exit: Exit {
+    if can_cross(world, removed, exit, wave, depth - 1) {
+      search.is_passable(world, removed, exit, wave)
+    }
+  }
+
+  prove search.is_closed(world, removed, wave)
+}
+
+proof fn visits_are_exact(
+  search: Exploration,
+  world: World,
+  removed: GateId?,
+  area: AreaId,
+  wave: Int,
+) {
+  require search.has_right_pickups(world), search.is_visited_by(world.start, 1)
+  require search.is_sound(world, removed)
+  require every any_wave: Int { search.is_closed(world, removed, any_wave) }
+  require wave <= Int.max_value()
+  claim search.is_visited_by(area, wave) == is_reachable(world, removed, area, wave)
+
+  prove every depth: Int {
+    if can_walk(world, removed, area, wave, depth) { search.is_visited_by(area, wave) }
+  } by {
+    closed_is_complete(search, world, removed, area, wave, depth)
+  }
+
+  if search.visit_of(area) is some(visit) and visit.wave <= wave {
+    walk_stays_possible(world, removed, area, visit.wave, visit.rank, wave, visit.rank)
+  }
+}
+
+proof fn last_wave_is_exact(search: Exploration, world: World, removed: GateId?, last: Int) {
+  require search.is_consistent(world, removed, last - 1), search.is_visited_by(world.start, 1)
+  require every wave: Int {
+    if wave <= last { search.is_closed(world, removed, wave) }
+  }
+
+  require 1 <= last <= Int.max_value()
+  claim search.is_exact(world, removed)
+
+  prove every wave: Int {
+    if wave > last { search.is_closed(world, removed, wave) }
+  } by {
+    closed_for_good(search, world, removed, last, wave)
+  }
+
+  prove every area: AreaId, wave: Int {
+    search.is_visited_by(area, wave) == is_reachable(world, removed, area, wave)
+  } by {
+    visits_are_exact(search, world, removed, area, wave)
+  }
+}
