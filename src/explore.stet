@@ -32,15 +32,21 @@ pub spec fn Exploration.pickup_of(self, find: FindId) -> Pickup? {
   if Int(find) < @pickups.items.size { @pickups[find] } else { none }
 }
 
+pub spec fn Exploration.is_found_before(self, find: FindId, wave: Int) -> Bool {
+  @pickup_of(find) is some(pickup) and pickup.wave < wave
+}
+
+pub spec fn Exploration.is_visited_by(self, area: AreaId, wave: Int) -> Bool {
+  @visit_of(area) is some(visit) and visit.wave <= wave
+}
+
 // Each area and each find is in the earliest wave that can reach it, and has no wave if none can.
 pub spec fn Exploration.is_exact(self, world: World, removed: GateId?) -> Bool {
   (every area: AreaId, wave: Int {
-    (@visit_of(area) is some(visit) and visit.wave <= wave)
-      == is_reachable(world, removed, area, wave)
+    @is_visited_by(area, wave) == is_reachable(world, removed, area, wave)
   })
     and every find: FindId, wave: Int {
-      (@pickup_of(find) is some(pickup) and pickup.wave <= wave)
-        == is_findable(world, removed, find, wave)
+      @is_found_before(find, wave + 1) == is_findable(world, removed, find, wave)
     }
 }
 

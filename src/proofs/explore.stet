@@ -2,14 +2,6 @@
 
 part of explore
 
-spec fn Exploration.is_found_before(self, find: FindId, wave: Int) -> Bool {
-  @pickup_of(find) is some(pickup) and pickup.wave < wave
-}
-
-spec fn Exploration.is_visited_by(self, area: AreaId, wave: Int) -> Bool {
-  @visit_of(area) is some(visit) and visit.wave <= wave
-}
-
 spec fn Exploration.is_passable(
   self,
   world: World,

@@ -1,0 +1,115 @@
+// Works out when each gate opens, and with what.
+
+import ./explore { Exploration }
+import ./reach { is_findable, is_reachable }
+import ./world { AreaId, FindId, Gate, World }
+
+// A return is long if the gate opens this many waves after the area in front of it was reached.
+const long_return_waves = 3
+
+pub data Opening {
+  wave: Int,
+  near: AreaId,  // The side that the player comes to first.
+  far: AreaId,
+  key_sets: List<List<FindId>>,  // Those of the gate's key sets that she holds by then.
+}
+
+// A player can come up to the gate in this wave, with a key set from earlier waves.
+pub spec fn is_passable(world: World, gate: Gate, wave: Int) -> Bool {
+  (is_reachable(world, none, gate.from, wave)
+      or (not gate.is_one_way and is_reachable(world, none, gate.to, wave)))
+    and any keys in gate.key_sets {
+      every key in keys { is_findable(world, none, key, wave - 1) }
+    }
+}
+
+// Returns the gate's near side and its far side.
+pub fn sides(exploration: Exploration, gate: Gate) -> (AreaId, AreaId) {
+  is_reversed = not gate.is_one_way
+    and exploration.visits[gate.to] is some(to)
+    and not (exploration.visits[gate.from] is some(from)
+      and (from.wave, from.rank) < (to.wave, to.rank))
+  if is_reversed { (gate.to, gate.from) } else { (gate.from, gate.to) }
+}
+
+// The first wave that begins with all of these abilities in hand.
+fn ready_wave(exploration: Exploration, keys: [FindId]) -> Int? {
+  claim every wave: Int {
+    (result is some(ready) and ready <= wave)
+      == (wave >= 1 and every key in keys { exploration.is_found_before(key, wave) })
+  }
+
+  var ready = 1
+  for at, key in keys {
+    invariant every wave: Int {
+      (ready <= wave)
+        == (wave >= 1 and every done in keys[..at] { exploration.is_found_before(done, wave) })
+    }
+
+    ready = max(ready, (try exploration.pickups[key]).wave + 1)
+  }
+
+  ready
+}
+
+// The first wave that begins with any one of these key sets in hand.
+fn first_ready_wave(exploration: Exploration, key_sets: [List<FindId>]) -> Int? {
+  claim every wave: Int {
+    (result is some(ready) and ready <= wave)
+      == (wave >= 1 and any keys in key_sets {
+        every key in keys { exploration.is_found_before(key, wave) }
+      })
+  }
+
+  var first: Int? = none
+  for at, keys in key_sets {
+    invariant every wave: Int {
+      (first is some(ready) and ready <= wave)
+        == (wave >= 1 and any done in key_sets[..at] {
+          every key in done { exploration.is_found_before(key, wave) }
+        })
+    }
+
+    if ready_wave(exploration, keys) is some(ready) { first = min(ready, first else ready) }
+  }
+
+  first
+}
+
+// Returns none for a gate that never opens.
+pub fn opening(world: World, exploration: Exploration, gate: Gate) -> Opening? {
+  proved require exploration.is_exact(world, none)
+  claim every wave: Int {
+    if wave >= 1 {
+      (result is some(opened) and opened.wave <= wave) == is_passable(world, gate, wave)
+    }
+  }
+
+  claim if result is some(opened) {
+    not opened.key_sets.is_empty() and every keys in opened.key_sets {
+      gate.key_sets.has(keys)
+        and every key in keys { exploration.is_found_before(key, opened.wave) }
+    }
+  }
+
+  prove every key: FindId, wave: Int {
+    if wave >= 1 {
+      is_findable(world, none, key, wave - 1) == exploration.is_found_before(key, wave)
+    }
+  }
+
+  (near, far) = sides(exploration, gate)
+  arrival = try exploration.visits[near]
+  ready = try first_ready_wave(exploration, gate.key_sets)
+  wave = max(arrival.wave, ready)
+  Opening { wave, near, far, key_sets: gate.key_sets.filter(keys => exploration.holds(keys, wave)) }
+}
+
+// Whether there's anything new behind the gate by the time that it opens.
+pub fn Opening.leads_onward(self, exploration: Exploration) -> Bool {
+  not exploration.has_reached_by(@far, @wave - 1)
+}
+
+pub fn Opening.is_long_return(self, exploration: Exploration) -> Bool {
+  @leads_onward(exploration) and exploration.has_reached_by(@near, @wave - long_return_waves)
+}
