@@ -1,8 +1,8 @@
-// Works out when each gate opens, and with what.
+// Works out when each gate opens, with what, and whether a player can get around it.
 
-import ./explore { Exploration }
-import ./reach { is_findable, is_reachable }
-import ./world { AreaId, FindId, Gate, World }
+import ./explore { Exploration, Visit }
+import ./reach { is_ever_reachable, is_findable, is_reachable }
+import ./world { AreaId, FindId, Gate, GateId, World }
 
 // A return is long if the gate opens this many waves after the area in front of it was reached.
 const long_return_waves = 3
@@ -21,6 +21,13 @@ pub spec fn is_passable(world: World, gate: Gate, wave: Int) -> Bool {
     and any keys in gate.key_sets {
       every key in keys { is_findable(world, none, key, wave - 1) }
     }
+}
+
+// With the gate walled up, a player can still get to both of its sides.
+pub spec fn is_bypassable(world: World, id: GateId) -> Bool {
+  Int(id) < world.gates.size
+    and is_ever_reachable(world, id, world.gates[id].from)
+    and is_ever_reachable(world, id, world.gates[id].to)
 }
 
 // Returns the gate's near side and its far side.
@@ -112,4 +119,21 @@ pub fn Opening.leads_onward(self, exploration: Exploration) -> Bool {
 
 pub fn Opening.is_long_return(self, exploration: Exploration) -> Bool {
   @leads_onward(exploration) and exploration.has_reached_by(@near, @wave - long_return_waves)
+}
+
+// Returns how the far side is reached in a world without this gate, if both sides still are. That
+// world is explored afresh, so a way around can't use a find that only this gate leads to.
+pub fn bypass(world: World, exploration: Exploration, id: GateId) -> Visit? {
+  claim (result is not none) == is_bypassable(world, id)
+
+  gate = world.gates[id]
+  (near, far) = sides(exploration, gate)
+  without = explore.explore(world, removed: id)
+  prove every area: AreaId {
+    is_ever_reachable(world, id, area) == (without.visit_of(area) is not none)
+  } by {
+    if without.visit_of(area) is some(visit) { prove without.is_visited_by(area, visit.wave) }
+  }
+
+  if without.has_reached(near) { without.visits[far] } else { none }
 }

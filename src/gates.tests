@@ -59,3 +59,41 @@ test "a gate opens in the first wave that the model can pass it" (seed: u64) {
     expect open_gate(sketch.source(), at)?.wave == expected
   }
 }
+
+fn bypass_of(source: Str, at: Size) -> Visit? {
+  world = read_world(source)
+  bypass(world, explore.explore(world), GateId(at))
+}
+
+test "a drop gets around a gate only if it falls toward the far side" {
+  world = "start A\narea A: Key\narea B\ngate G: B <-> A needs Key"
+  expect bypass_of(world, 0) is none
+  expect bypass_of("{world}\ndrop B -> A", 0) is none
+  expect bypass_of("{world}\ndrop A -> B", 0) is some(Visit { wave: 1, gate: none, .. })
+}
+
+test "a way around doesn't count if its key is behind the gate" {
+  world = """
+    start A
+    area A: Key
+    area B: Bomb
+    gate Door: A <-> B needs Key
+    gate Wall: A <-> B needs Bomb
+    """
+
+  expect bypass_of(world, 0) is none
+  expect bypass_of(world, 1)?.gate == GateId(0)
+}
+
+test "a way around counts even if it opens later" {
+  expect bypass_of("{corridor}\ngate G: A0 <-> Side needs K0\npath A3 <-> Side", 3)?.wave == 4
+}
+
+test "a gate is bypassable if the model reaches both sides without it" (seed: u64) {
+  sketch = random_sketch(seed)
+  for at, gate in sketch.gates() {
+    reached = sketch.without(gate).waves()
+    expect (bypass_of(sketch.source(), at) is not none)
+      == (reached.has(gate.from) and reached.has(gate.to))
+  }
+}

@@ -55,3 +55,7 @@ pub spec fn is_findable(world: World, removed: GateId?, find: FindId, wave: Int)
     finds_of(world, area).has(find) and is_reachable(world, removed, area, wave)
   }
 }
+
+pub spec fn is_ever_reachable(world: World, removed: GateId?, area: AreaId) -> Bool {
+  any wave: Int { is_reachable(world, removed, area, wave) }
+}
