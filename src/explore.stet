@@ -71,7 +71,7 @@ pub fn Exploration.can_open(self, gate: Gate, wave: Int) -> Bool {
   gate.key_sets.any(keys => @holds(keys, wave))
 }
 
-fn Exploration.can_pass(self, world: World, removed: GateId?, exit: Exit, wave: Int) -> Bool {
+pub fn Exploration.can_pass(self, world: World, removed: GateId?, exit: Exit, wave: Int) -> Bool {
   claim result == @is_passable(world, removed, exit, wave)
 
   gate = exit.gate else return true

@@ -1,0 +1,56 @@
+import ./model { random_sketch }
+import ./parse { read_world }
+
+// The way back from the second area.
+fn way_back_in(source: Str) -> WayBack {
+  world = read_world(source)
+  exploration = explore.explore(world)
+  visit = exploration.visits[AreaId(1)] else panic("the second area is reached")
+  Regions(world, exploration).way_back(world, exploration, AreaId(1), visit.wave)
+}
+
+const pit = """
+  start Top
+  area Top: Lamp
+  area Pit: Claw
+  area Attic: Rope
+  drop Top -> Pit
+  """
+
+test "the way back from a drop" {
+  expect way_back_in(pit) == :missing
+  expect way_back_in("{pit}\ndrop Pit -> Attic\ndrop Attic -> Top") == :open
+  expect way_back_in("{pit}\ngate Climb: Pit -> Top needs Claw + Lamp") == :opens_in(2)
+}
+
+test "a way back is no use if its key can't be fetched from the pit" {
+  climb = "gate Climb: Pit -> Top needs Rope"
+  expect way_back_in("{pit}\n{climb}\ngate Hatch: Top <-> Attic needs Claw") == :too_early
+  expect way_back_in("{pit}\n{climb}\ndrop Top -> Attic") == :too_early
+  expect way_back_in("{pit}\n{climb}\npath Top <-> Attic") == :opens_in(2)
+}
+
+test "a gate can be the only way back" {
+  world = read_world(
+    "{pit}\npath Top <-> Attic\ngate A: Top <-> Pit needs Claw\ngate B: Top <-> Attic needs Claw"
+  )
+  exploration = explore.explore(world)
+  expect side_that_needs(world, exploration, GateId(0)) == AreaId(1)
+  expect side_that_needs(world, exploration, GateId(1)) is none
+}
+
+test "areas are joined when the model can walk both ways between them" (seed: u64) {
+  sketch = random_sketch(seed)
+  world = read_world(sketch.source())
+  regions = Regions(world, explore.explore(world))
+  for wave in 1..=regions.labels_by_wave.size {
+    held = sketch.held_in(wave)
+    walks = sketch.areas.map(area => sketch.walk(area, held))
+    for i, first in sketch.areas {
+      for j, second in sketch.areas {
+        expect regions.are_joined(AreaId(i), AreaId(j), wave)
+          == (walks[i].has(second) and walks[j].has(first))
+      }
+    }
+  }
+}
