@@ -1,0 +1,81 @@
+// All that the chart says about a world, before any of it is drawn.
+
+import ./explore { Exploration, Visit }
+import ./gates { Opening }
+import ./places { PlaceId, Places }
+import ./regions { Regions, WayBack }
+import ./world { AreaId, GateId, World }
+
+pub data GateFacts {
+  opening: Opening?,
+  bypass: Visit?,
+
+  // A gate that can be bypassed on the way in may still be needed on the way out.
+  only_way_back_from: AreaId?,
+}
+
+pub data Wave {
+  goals: Int,  // The finds that are within reach at once.
+  opened_gates: Int,
+  waiting_gates: Int,    // Those that the player has come up to, and can't open yet.
+  reached_areas: Int,    // In this wave or before it.
+  connected_areas: Int,  // Those in the main region.
+}
+
+pub data Progression {
+  exploration: Exploration,
+  places: Places,
+  ways_back: SideTable<PlaceId, WayBack?>,  // A place that's out of reach has none.
+  gates: SideTable<GateId, GateFacts>,
+  waves: List<Wave>,
+}
+
+fn gate_facts(world: World, exploration: Exploration, id: GateId) -> GateFacts {
+  proved require exploration.is_exact(world, none)
+
+  bypass = gates.bypass(world, exploration, id)
+  GateFacts {
+    opening: gates.opening(world, exploration, world.gates[id]),
+    bypass,
+    only_way_back_from: if bypass is none {
+      none
+    } else {
+      regions.side_that_needs(world, exploration, id)
+    },
+  }
+}
+
+fn Progression.count_wave(self, world: World, merged: Regions, wave: Int) -> Wave {
+  is_waiting = world.gate_ids().map(id => {
+    (near, _) = gates.sides(@exploration, world.gates[id])
+    @exploration.has_reached_by(near, wave) and not @exploration.can_open(world.gates[id], wave)
+  })
+
+  Wave {
+    goals: @exploration.pickups.items.count(pickup => pickup?.wave == wave),
+    opened_gates: @gates.items.count(gate => gate.opening?.wave == wave),
+    waiting_gates: is_waiting.count(it => it),
+    reached_areas: @exploration.order.count(area => @exploration.has_reached_by(area, wave)),
+    connected_areas: @exploration.order.count(area => merged.are_joined(area, world.start, wave)),
+  }
+}
+
+pub fn analyze(world: World) -> Progression {
+  exploration = explore.explore(world)
+  merged = Regions(world, exploration)
+  condensed = places.condense(world, exploration, merged)
+  var progression = Progression {
+    ways_back: SideTable.filled_by(condensed.all, place => {
+      place.wave.map(wave => merged.way_back(world, exploration, place.areas[0], wave))
+    }),
+    gates: SideTable.filled_by(world.gate_ids(), id => gate_facts(world, exploration, id)),
+    exploration,
+    places: condensed,
+    waves: [],
+  }
+
+  // The chart ends with the last wave in which a gate opens. Without gates, there's one wave.
+  last = progression.gates.items.filter_map(gate => gate.opening?.wave).max() else 1
+  progression.waves = List.filled_by(last, at => progression.count_wave(world, merged, at + 1))
+  progression
+}
