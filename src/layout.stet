@@ -1,0 +1,270 @@
+// Arranges boxes in layers from top to bottom, with threads that run down between them. A thread
+// gets a lane of its own in each layer that it passes, so it never crosses a box.
+
+const box_gap = 26
+const lane_gap = 6  // On each side of a lane.
+const port_gap = 16
+const min_layer_gap = 48
+const max_layer_gap = 150
+const sweep_count = 12
+
+pub data Block { layer: Size, width: Int, height: Int }
+
+// Both fields are positions in the list of blocks. A thread forks to reach all of its targets.
+pub data Thread { source: Size, targets: List<Size> }
+
+pub data Point { x: Int, y: Int }
+pub data Span { top: Int, bottom: Int }
+pub data Stroke { from: Point, to: Point }
+pub data Route { start: Point, strokes: List<Stroke> = [], ends: List<Point> = [] }
+
+// There's a top left corner for each block, and a route for each thread.
+pub data Layout { width: Int, layers: List<Span>, corners: List<Point>, routes: List<Route> }
+
+// The room that a block or a lane takes in a layer. `above` and `below` are the slots joined to it.
+type Slot { layer: Size, width: Int, is_lane: Bool, above: List<Size> = [], below: List<Size> = [] }
+
+// The part of a thread that goes from one layer to the next.
+type Hop { thread: Size, upper: Size, lower: Size }
+
+// The blocks' slots come first, so a block and its slot have the same position.
+type Grid { slots: List<Slot>, hops: List<Hop> = [] }
+
+fn Grid.join(edit self, thread: Size, upper: Size, lower: Size) {
+  @slots[upper].below.push(lower)
+  @slots[lower].above.push(upper)
+  @hops.push(Hop { thread, upper, lower })
+}
+
+fn Grid.new(blocks: [Block], threads: [Thread]) -> Grid {
+  var grid = Grid {
+    slots: blocks.map(block => Slot { layer: block.layer, width: block.width, is_lane: false }),
+  }
+
+  for at, thread in threads {
+    top = blocks[thread.source].layer
+    var trunk: List<Size> = [thread.source]
+    for target in thread.targets {
+      while top + trunk.size < blocks[target].layer {
+        lane = grid.slots.size
+        grid.slots.push(Slot { layer: top + trunk.size, width: 0, is_lane: true })
+        grid.join(at, trunk[trunk.size - 1], lane)
+        trunk.push(lane)
+      }
+
+      grid.join(at, trunk[blocks[target].layer - top - 1], target)
+    }
+  }
+
+  grid
+}
+
+// How far a slot's claim on its layer goes to each side of its center.
+fn Slot.reach(self) -> Int {
+  if @is_lane { lane_gap } else { (@width + box_gap).ceil_div(2) }
+}
+
+// Each layer's slots from left to right, and each slot's center.
+type Arrangement { rows: List<List<Size>>, centers: List<Int> }
+
+// Neighbors in a row that push against each other, and so move as one.
+type Cluster { count: Int, weight: Int, weighted_sum: Int }
+
+fn Cluster.shift(self) -> Int { @weighted_sum.floor_div(@weight) }
+
+// Puts a row's slots as near to their wishes as they can be, in order and without overlap. This is
+// the "pool adjacent violators" algorithm.
+fn Arrangement.settle(edit self, grid: Grid, layer: Size, wishes: [Int]) {
+  var packed = List<Int>(), edge = 0, clusters = List<Cluster>()
+  for slot in @rows[layer] {
+    center = edge + grid.slots[slot].reach()
+    edge = center + grid.slots[slot].reach()
+    packed.push(center)
+
+    // Boxes give way to lanes, which keeps long threads straight.
+    weight = if grid.slots[slot].is_lane { 3 } else { 1 }
+    var cluster = Cluster { count: 1, weight, weighted_sum: weight * (wishes[slot] - center) }
+    while clusters.last() is some(left) and left.shift() > cluster.shift() {
+      cluster.count += left.count
+      cluster.weight += left.weight
+      cluster.weighted_sum += left.weighted_sum
+      _ = clusters.pop()
+    }
+
+    clusters.push(cluster)
+  }
+
+  for at, shift in clusters.flat_map(cluster => List.filled(cluster.count, cluster.shift())) {
+    @centers[@rows[layer][at]] = packed[at] + shift
+  }
+}
+
+type Pull = from_above | from_below | from_both
+
+// Moves each slot toward the mean of those that it's joined to, a layer at a time.
+fn Arrangement.sweep(edit self, grid: Grid, pull: Pull) {
+  var wishes = copy @centers
+  for step in 0..@rows.size {
+    layer = if pull is :from_below { @rows.size - 1 - step } else { step }
+    for slot in @rows[layer] {
+      joined = match pull {
+        :from_above => grid.slots[slot].above
+        :from_below => grid.slots[slot].below
+        :from_both => grid.slots[slot].above + grid.slots[slot].below
+      }
+
+      if not joined.is_empty() {
+        wishes[slot] = joined.sum(other => @centers[other]) / joined.size
+      }
+    }
+
+    @rows[layer].sort_by_int(slot => wishes[slot])
+    @settle(grid, layer, wishes)
+  }
+}
+
+fn Arrangement.sideways_length(self, grid: Grid) -> Int {
+  grid.hops.sum(hop => (@centers[hop.upper] - @centers[hop.lower]).abs())
+}
+
+// Sweeps down and up, and keeps the arrangement whose threads are shortest.
+fn arrange(grid: Grid, layer_count: Size) -> Arrangement {
+  var current = Arrangement {
+    rows: List.filled(layer_count, []),
+    centers: List.filled(grid.slots.size, 0),
+  }
+
+  for at, slot in grid.slots { current.rows[slot.layer].push(at) }
+  current.sweep(grid, :from_above)
+  var best = current
+  for _ in 0..sweep_count {
+    for pull in [Pull.from_below, Pull.from_above, Pull.from_both, Pull.from_both] {
+      current.sweep(grid, pull)
+      if current.sideways_length(grid) < best.sideways_length(grid) { best = current }
+    }
+  }
+
+  best
+}
+
+// A gap is taller where threads go a long way sideways, so that they can be told apart.
+fn stack_layers(blocks: [Block], grid: Grid, centers: [Int], layer_count: Size) -> List<Span> {
+  var heights = List.filled(layer_count, 0), gaps = List.filled(layer_count, min_layer_gap)
+  for block in blocks {
+    heights[block.layer] = max(heights[block.layer], block.height)
+  }
+
+  for hop in grid.hops {
+    edit gap = gaps[grid.slots[hop.upper].layer]
+    gap = ((centers[hop.upper] - centers[hop.lower]).abs() / 6).clamp(gap, max_layer_gap)
+  }
+
+  var layers = List<Span>(), top = 0
+  for layer, height in heights {
+    layers.push(Span { top, bottom: top + height })
+    top += height + gaps[layer]
+  }
+
+  layers
+}
+
+// Where a thread meets an edge of a block.
+type Port { block: Size, thread: Size, toward: Int }
+
+// Spreads the ports of each block along its edge, in the order of where their threads go. Returns
+// the x of each, by its block and thread.
+fn spread_ports(blocks: [Block], centers: [Int], ports: [Port]) -> Map<(Size, Size), Int> {
+  var xs = Map<(Size, Size), Int>()
+  for block, shared in ports.group_by(port => port.block) {
+    gap = min(port_gap, blocks[block].width * 2 / 3 / shared.size)
+    for at, port in shared.sorted_by(port => port.toward) {
+      xs[(block, port.thread)] = centers[block] + gap * (2 * at + 1 - shared.size) / 2
+    }
+  }
+
+  xs
+}
+
+fn route(
+  blocks: [Block],
+  threads: [Thread],
+  grid: Grid,
+  centers: [Int],
+  layers: [Span],
+) -> List<Route> {
+  var leaving = List<Port>(), arriving = List<Port>()
+  for at, thread in threads {
+    toward = thread.targets.sum(target => centers[target]) / thread.targets.size
+    leaving.push(Port { block: thread.source, thread: at, toward })
+  }
+
+  for hop in grid.hops {
+    if not grid.slots[hop.lower].is_lane {
+      arriving.push(Port { block: hop.lower, thread: hop.thread, toward: centers[hop.upper] })
+    }
+  }
+
+  exits = spread_ports(blocks, centers, leaving)
+  entries = spread_ports(blocks, centers, arriving)
+  var routes = List<Route>()
+  for at, thread in threads {
+    source = blocks[thread.source]
+    span = layers[source.layer]
+    start = Point { x: exits[(thread.source, at)], y: span.top + source.height }
+    routes.push(Route {
+      start,
+      strokes: [Stroke { from: start, to: Point { x: start.x, y: span.bottom } }],
+    })
+  }
+
+  for hop in grid.hops {
+    edit route = routes[hop.thread]
+    (upper, lower) = (grid.slots[hop.upper], grid.slots[hop.lower])
+    from = Point {
+      x: if upper.is_lane { centers[hop.upper] } else { route.start.x },
+      y: layers[upper.layer].bottom,
+    }
+
+    to = Point {
+      x: if lower.is_lane { centers[hop.lower] } else { entries[(hop.lower, hop.thread)] },
+      y: layers[lower.layer].top,
+    }
+
+    route.strokes.push(Stroke { from, to })
+    if lower.is_lane {
+      route.strokes.push(Stroke { from: to, to: Point { x: to.x, y: layers[lower.layer].bottom } })
+    } else {
+      route.ends.push(to)
+    }
+  }
+
+  routes
+}
+
+pub fn lay_out(blocks: [Block], threads: [Thread]) -> Layout {
+  require not blocks.is_empty()
+  require threads.all(
+    thread => not thread.targets.is_empty()
+      and thread.targets.all(target => blocks[target].layer > blocks[thread.source].layer)
+  )
+
+  layer_count = (blocks.map(block => block.layer).max() else 0) + 1
+  grid = Grid(blocks, threads)
+  var centers = arrange(grid, layer_count).centers, left = Int.max_value(), right = Int.min_value()
+  for at, slot in grid.slots {
+    left = min(left, centers[at] - slot.reach())
+    right = max(right, centers[at] + slot.reach())
+  }
+
+  for edit center in centers { center -= left }
+  layers = stack_layers(blocks, grid, centers, layer_count)
+  Layout {
+    width: right - left,
+    corners: List.filled_by(blocks.size, at => Point {
+      x: centers[at] - blocks[at].width / 2,
+      y: layers[blocks[at].layer].top,
+    }),
+    routes: route(blocks, threads, grid, centers, layers),
+    layers,
+  }
+}
