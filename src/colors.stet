@@ -7,6 +7,7 @@ pub const gate = "#0b0e15"
 pub const outline = "#4a5876"
 pub const bright = "#eef2fa"
 pub const muted = "#9aa7c0"
+pub const faded = "#717d96"
 pub const long_return = "#ffc53d"
 pub const bypass = "#5fe3a1"
 pub const danger = "#ff7070"

@@ -15,6 +15,8 @@ pub type WayBack =
   | too_early      // It opens later, but with a find that she can't get to from there.
   | missing
 
+pub fn WayBack.is_trap(self) -> Bool { self is :too_early | :missing }
+
 fn open_exits(
   world: World,
   exploration: Exploration,

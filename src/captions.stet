@@ -1,0 +1,125 @@
+// What the card of each place and each gate says.
+
+import ./card { Card, Label, flow, paragraph }
+import ./colors
+import ./gates
+import ./places { PlaceId }
+import ./progression { Progression }
+import ./regions { WayBack }
+import ./world { FindId, GateId, World }
+
+// The color of each ability. A find that no gate asks for has none.
+pub type Palette = SideTable<FindId, Text?>
+
+// Colors are dealt in the order that abilities are found, so that neighbors in the chart differ.
+pub fn palette(world: World, progression: Progression) -> Palette {
+  abilities = Set.of(world.gates.flat_map(gate => gate.key_sets.flat_map(keys => keys)))
+  in_order = abilities.keys()
+    .sorted_by(find => progression.exploration.pickups[find]?.wave else Int.max_value())
+  var dealt = Palette.filled(world.finds, none)
+  for number, find in in_order { dealt[find] = colors.ability(number) }
+  dealt
+}
+
+pub fn key_color(palette: Palette, key: FindId) -> Text {
+  palette[key] else panic("each key has a color")
+}
+
+fn way_back_note(way_back: WayBack) -> List<List<Label>> {
+  match way_back {
+    :open => []
+    :opens_in(wave) => paragraph(:note, "way back opens in wave {wave}", colors.muted)
+    :too_early => paragraph(:note, "no way back if entered this early", colors.danger)
+    :missing => paragraph(:note, "no way back", colors.danger)
+  }
+}
+
+pub fn place_card(world: World, progression: Progression, palette: Palette, id: PlaceId) -> Card {
+  names = progression.places.all[Int(id)].areas.map(area => world.areas[area].name)
+  finds = progression.places.finds_in(id).sorted_by(find => palette[find] is none).map(find => {
+    text = world.finds[find].name
+    if palette[find] is some(color) {
+      Label { style: :ability, text, color }
+    } else {
+      Label { style: :treasure, text, color: colors.bright }
+    }
+  })
+
+  var rows = List<List<Label>>(), outline: Text = colors.outline
+  if progression.places.of_area[world.start] == id {
+    rows.append(paragraph(:note, "START: {world.areas[world.start].name}", colors.bright))
+    outline = colors.bright
+  }
+
+  // Each name is a label, so that a row never ends in the middle of one.
+  rows.append(flow(List.filled_by(names.size, at => Label {
+    style: :caption,
+    text: if at + 1 < names.size { "{names[at]}," } else { names[at] },
+    color: colors.bright,
+  })))
+
+  rows.append(flow(finds))
+  if progression.ways_back[id] is some(way_back) {
+    rows.append(way_back_note(way_back))
+    if way_back.is_trap() { outline = colors.danger }
+  }
+
+  Card { shape: :rounded, outline, rows }
+}
+
+// A row or more for each key set. Those that the gate doesn't open with are gray, and come last.
+fn key_rows(
+  world: World,
+  progression: Progression,
+  palette: Palette,
+  id: GateId,
+) -> List<List<Label>> {
+  used = progression.gates[id].opening?.key_sets else []
+  var rows = List<List<Label>>()
+  for at, keys in world.gates[id].key_sets.sorted_by(keys => not used.has(keys)) {
+    var labels = List<Label>()
+    for position, key in keys {
+      joiner = if position > 0 { "+" } else if at > 0 { "or" } else { "" }
+      if not joiner.is_empty() {
+        labels.push(Label { style: :caption, text: joiner, color: colors.muted })
+      }
+
+      color: Text = if used.has(keys) { key_color(palette, key) } else { colors.faded }
+      labels.push(Label { style: :key, text: world.finds[key].name, color })
+    }
+
+    rows.append(flow(labels))
+  }
+
+  rows
+}
+
+fn bypass_note(world: World, progression: Progression, id: GateId) -> List<List<Label>> {
+  facts = progression.gates[id]
+  arrival = facts.bypass else return []
+  route = if arrival.gate is some(other) {
+    " via {world.gates[other].name}"
+  } else if arrival.from is some(area) {
+    " from {world.areas[area].name}"
+  } else {
+    ""
+  }
+
+  note = paragraph(:note, "bypassable{route}", colors.bypass)
+  area = facts.only_way_back_from else return note
+  note + paragraph(:caption, "but the only way back from {world.areas[area].name}", colors.muted)
+}
+
+pub fn gate_card(world: World, progression: Progression, palette: Palette, id: GateId) -> Card {
+  gate = world.gates[id]
+  (near, far) = gates.sides(progression.exploration, gate)
+  arrow = if gate.is_one_way { "→" } else { "↔" }
+  ends = ["{world.areas[near].name} {arrow}", world.areas[far].name]
+  is_bypassable = progression.gates[id].bypass is not none
+  rows = paragraph(:heading, gate.name, colors.bright)
+    + flow(ends.map(text => Label { style: :caption, text, color: colors.muted }))
+    + key_rows(world, progression, palette, id)
+    + bypass_note(world, progression, id)
+  outline: Text = if is_bypassable { colors.bypass } else { colors.muted }
+  Card { shape: :chamfered, outline, is_dashed: is_bypassable, rows }
+}

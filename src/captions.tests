@@ -1,0 +1,41 @@
+import ./parse { read_world }
+
+const source = """
+  start Top
+  area Top: Map, Key
+  area Hall
+  area Pit: Claw
+  area Well
+  area Vault: Bomb
+  path Top <-> Hall
+  drop Hall -> Pit
+  drop Hall -> Well
+  gate Climb: Pit <-> Top needs Claw
+  gate Door: Hall -> Vault needs Bomb | Key + Claw
+  """
+
+fn lines(card: Card) -> List<Text> { card.rows.map(row => row.map(label => label.text).join(" ")) }
+
+fn place_lines(at: Size) -> List<Text> {
+  world = read_world(source)
+  analysis = progression.analyze(world)
+  lines(place_card(world, analysis, palette(world, analysis), PlaceId(at)))
+}
+
+fn gate_lines(at: Size) -> List<Text> {
+  world = read_world(source)
+  analysis = progression.analyze(world)
+  lines(gate_card(world, analysis, palette(world, analysis), GateId(at)))
+}
+
+test "a place lists its areas, its abilities, its other finds and its way back" {
+  expect place_lines(0) == ["START: Top", "Top, Hall", "Key Map"]
+  expect place_lines(1) == ["Pit", "Claw", "way back opens in wave 2"]
+  expect place_lines(2) == ["Well", "no way back"]
+}
+
+test "a gate lists its near side first, then the keys that open it, and any bypass" {
+  expect gate_lines(0)
+    == ["Climb", "Top ↔ Pit", "Claw", "bypassable from Hall", "but the only way back from Pit"]
+  expect gate_lines(1) == ["Door", "Hall → Vault", "Key + Claw", "or Bomb"]
+}
