@@ -18,6 +18,10 @@ pub data Places {
   of_find: SideTable<FindId, PlaceId>,
 }
 
+pub fn Places.in_wave(self, wave: Int?) -> List<PlaceId> {
+  List.filled_by(@all.size, at => PlaceId(at)).filter(id => @all[id].wave == wave)
+}
+
 pub fn Places.finds_in(self, place: PlaceId) -> List<FindId> {
   var finds = List<FindId>()
   for at, home in @of_find.items {

@@ -1,0 +1,173 @@
+// Puts each card in its row, and says which lines join them. Rows alternate: the finds of the first
+// wave, the gates that open in the second, its finds, and so on. A row has several layers if one of
+// its gates is behind another, or one of its places drops into another.
+
+import graph
+import ./captions
+import ./card { Card }
+import ./explore { Exploration }
+import ./gates { Opening }
+import ./layout
+import ./places { PlaceId }
+import ./progression { Progression }
+import ./world { AreaId, FindId, GateId, World }
+
+pub type Subject = place(PlaceId) | gate(GateId)
+pub data Node { subject: Subject, layer: Size, card: Card }
+
+pub type RowKind = gates | finds
+pub data Row { wave: Int, kind: RowKind, first_layer: Size, last_layer: Size }
+
+pub type LineKind =
+  | key(FindId)  // From the place of an ability to the gates that it opens.
+  | passage      // From a gate to the places and gates behind it.
+  | drop
+
+pub data Line { kind: LineKind, source: Subject, targets: List<Subject> }
+
+pub data Chart { rows: List<Row>, nodes: List<Node>, lines: List<Line>, palette: captions.Palette }
+
+// The targets of each line, by its kind and source.
+type Lines = Map<(LineKind, Subject), List<Subject>>
+
+fn connect(edit lines: Lines, kind: LineKind, source: Subject, target: Subject) {
+  _ = lines.get_or_insert((kind, source), []).push_unique(target)
+}
+
+// The last gate on the way to a gate, if the two open in the same wave.
+fn gate_in_front(exploration: Exploration, opening: Opening) -> GateId? {
+  var area = opening.near
+  while exploration.visits[area] is some(visit) and visit.wave == opening.wave {
+    if visit.gate is some(gate) { return gate }
+    area = try visit.from
+  }
+
+  none
+}
+
+fn connect_gate(edit lines: Lines, progression: Progression, id: GateId, opening: Opening) {
+  for key in opening.key_sets.flat_map(keys => keys) {
+    connect(edit lines, :key(key), :place(progression.places.of_find[key]), :gate(id))
+  }
+
+  if gate_in_front(progression.exploration, opening) is some(front) {
+    connect(edit lines, :passage, :gate(front), :gate(id))
+  }
+
+  if opening.leads_onward(progression.exploration) {
+    connect(edit lines, :passage, :gate(id), :place(progression.places.of_area[opening.far]))
+  }
+}
+
+// Only drops within a wave are drawn. Any other leads back to where the player has already been.
+fn connect_drops(edit lines: Lines, world: World, progression: Progression) {
+  for from in progression.exploration.order {
+    upper = progression.places.of_area[from]
+    for exit in world.areas[from].exits {
+      lower = progression.places.of_area[exit.to]
+      is_same_wave =
+        progression.places.all[Int(upper)].wave == progression.places.all[Int(lower)].wave
+      if exit.gate is none and upper != lower and is_same_wave {
+        connect(edit lines, :drop, :place(upper), :place(lower))
+      }
+    }
+  }
+}
+
+fn find_lines(world: World, progression: Progression) -> List<Line> {
+  var lines = Lines()
+  for id in world.gate_ids() {
+    if progression.gates[id].opening is some(opening) {
+      connect_gate(edit lines, progression, id, opening)
+    }
+  }
+
+  connect_drops(edit lines, world, progression)
+  lines.map(((kind, source), targets) => Line { kind, source, targets })
+}
+
+// How far down in its row each subject has to be, for every line within the row to run downward.
+fn depths(subjects: [Subject], lines: [Line]) -> List<Size> {
+  positions = Map.of_pairs(List.filled_by(subjects.size, at => (subjects[at], at)))
+  var below = List.filled(subjects.size, List<Int>())
+  for line in lines {
+    source = positions.get(line.source) else continue
+    below[source].extend(line.targets.filter_map(target => positions.get(target)))
+  }
+
+  order = graph.Graph.of_lists(below).reverse_toposort() catch _ {
+    panic("places in a loop of drops are merged, and a gate isn't behind itself")
+  }
+
+  var found = List.filled(subjects.size, Size(0))
+  for upper in reverse order {
+    for lower in below[upper] { found[lower] = max(found[lower], found[upper] + 1) }
+  }
+
+  found
+}
+
+fn subjects_in(world: World, progression: Progression, wave: Int?, kind: RowKind) -> List<Subject> {
+  match kind {
+    :gates => world.gate_ids()
+      .filter(id => progression.gates[id].opening?.wave == wave)
+      .map(id => Subject.gate(id))
+    :finds => progression.places.in_wave(wave).map(id => Subject.place(id))
+  }
+}
+
+fn Chart.card_of(self, world: World, progression: Progression, subject: Subject) -> Card {
+  match subject {
+    :place(id) => captions.place_card(world, progression, @palette, id)
+    :gate(id) => captions.gate_card(world, progression, @palette, id)
+  }
+}
+
+// The first wave has no gates, and the last may have no places, so an empty row is left out.
+fn Chart.add_row(edit self, world: World, progression: Progression, wave: Int, kind: RowKind) {
+  subjects = subjects_in(world, progression, wave, kind)
+  offsets = depths(subjects, @lines)
+  deepest = offsets.max() else return
+  first_layer = if @rows.last() is some(above) { above.last_layer + 1 } else { 0 }
+  @rows.push(Row { wave, kind, first_layer, last_layer: first_layer + deepest })
+  for at, subject in subjects {
+    @nodes.push(Node {
+      subject,
+      layer: first_layer + offsets[at],
+      card: @card_of(world, progression, subject),
+    })
+  }
+}
+
+pub fn compose(world: World, progression: Progression) -> Chart {
+  var chart = Chart {
+    rows: [],
+    nodes: [],
+    lines: find_lines(world, progression),
+    palette: captions.palette(world, progression),
+  }
+
+  for wave in 1..=progression.waves.size {
+    chart.add_row(world, progression, wave, :gates)
+    chart.add_row(world, progression, wave, :finds)
+  }
+
+  chart
+}
+
+// The layout's corners are in the order of the nodes, and its routes in the order of the lines.
+pub fn Chart.lay_out(self) -> layout.Layout {
+  positions = Map.of_pairs(List.filled_by(@nodes.size, at => (@nodes[at].subject, Size(at))))
+  blocks = @nodes.map(node => layout.Block {
+    layer: node.layer,
+    width: node.card.width(),
+    height: node.card.height(),
+  })
+
+  threads = @lines.map(line => layout.Thread {
+    source: positions[line.source],
+    targets: line.targets.map(target => positions[target]),
+  })
+
+  layout.lay_out(blocks, threads)
+}
