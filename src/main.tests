@@ -1,0 +1,50 @@
+import server/scenarios { CommandResult, check_all_or_nothing, read_file, run_command }
+
+const tiny = "world Tiny\nstart A\narea A: Key\narea B\ngate Door: A <-> B needs Key\n"
+
+fn with_tool(scene: fn()) {
+  files: [(Str, [u8])] = [("tiny", tiny), ("binary", [255]), ("old.svg", "old")]
+  scenarios.run(main, autostart: false, files: files, scene)
+}
+
+test "the chart is the same from a file or standard input, printed or saved" with scenarios {
+  with_tool(() => {
+    printed = run_command("tiny")
+    expect printed.exit_code == 0 and printed.stderr == ""
+    expect printed.stdout.starts_with("<svg ") and printed.stdout.ends_with("</svg>\n")
+    expect printed.stdout.contains(
+      ">2 areas · 2 waves · up to 1 goal open at once · 0 of 1 gate bypassable<"
+    )
+    expect run_command("", input: tiny) == printed
+    expect run_command("tiny --out new.svg") == CommandResult {}
+    expect read_file("new.svg") == printed.stdout
+  })
+}
+
+test "a mistake in the world exits with 1, and leaves the old chart" with scenarios {
+  with_tool(() => {
+    expect run_command("-o old.svg", input: "start A\narea A\npath A <-> B")
+      == CommandResult { exit_code: 1, stderr: "keys-and-gates: line 3: no area is named \"B\"\n" }
+    expect run_command("binary")
+      == CommandResult { exit_code: 1, stderr: "keys-and-gates: the world isn't UTF-8 text\n" }
+    expect read_file("old.svg") == "old"
+  })
+}
+
+test "a bad command line or file exits with 2" with scenarios {
+  with_tool(() => {
+    expect run_command("none") == CommandResult {
+      exit_code: 2,
+      stderr: "keys-and-gates: \"none\": no such file or folder\n",
+    }
+
+    expect run_command("tiny --out none/chart.svg").exit_code == 2
+    expect run_command("tiny --wide").exit_code == 2
+    expect run_command("tiny --out ./tiny").exit_code == 2
+    expect read_file("tiny") == tiny
+  })
+}
+
+test "whatever fails, the saved chart is the old one or the new one" with scenarios {
+  with_tool(() => check_all_or_nothing("tiny --out old.svg"))
+}

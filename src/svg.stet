@@ -1,0 +1,180 @@
+// Draws the whole picture: a heading, then the rows, with each wave's counts in a gutter beside
+// them.
+
+import markup
+import ./captions
+import ./card
+import ./chart { Chart, Line, Row }
+import ./colors
+import ./layout { Layout, Point, Route, Span }
+import ./progression { Progression, Wave }
+import ./world { World }
+
+const margin = 32
+const gutter_width = 220
+const min_width = 900
+const row_padding = 26
+const pips_that_fit = 12
+
+// A part of the picture, drawn from its own top edge.
+type Section { height: Int, drawing: Html }
+
+fn text(x: Int, y: Int, font_size: Int, color: Str, words: Str) -> Html {
+  "<text x='{x}' y='{y}' font-size='{font_size}' fill='{color}'>{words}</text>"
+}
+
+fn bold_text(x: Int, y: Int, font_size: Int, color: Str, words: Str) -> Html {
+  "<g font-weight='700'>{text(x, y, font_size, color, words)}</g>"
+}
+
+fn count(number: Int, noun: Str) -> Text { number.with_noun(noun, "{noun}s") }
+
+const title_size = 28
+
+fn heading(world: World, progression: Progression) -> Section {
+  most_goals = progression.waves.map(wave => wave.goals).max() else 0
+  bypassable = progression.gates.items.count(gate => gate.bypass is not none)
+  summary = [
+    count(world.areas.size, "area"),
+    count(progression.waves.size, "wave"),
+    "up to {count(most_goals, "goal")} open at once",
+    "{bypassable} of {count(world.gates.size, "gate")} bypassable",
+  ].join(" · ")
+
+  title = bold_text(margin, 56, title_size, colors.bright, world.title)
+  Section { height: 104, drawing: "{title}{text(margin, 82, 14, colors.muted, summary)}\n" }
+}
+
+fn finds_gutter(number: Int, wave: Wave, top: Int) -> Html {
+  var parts: List<Html> = [
+    bold_text(margin, top + 24, 11, colors.muted, "WAVE {number}"),
+    bold_text(margin, top + 44, 16, colors.bright, "{count(wave.goals, "goal")} open"),
+    text(
+      margin,
+      top + 76,
+      11,
+      colors.muted,
+      "{wave.connected_areas} of {count(wave.reached_areas, "area")} freely connected",
+    ),
+  ]
+
+  // The pips close up into a bar when there are many.
+  for pip in 0..wave.goals {
+    x = margin + 4 + pip * 13 * pips_that_fit / max(wave.goals, pips_that_fit)
+    parts.push("<circle cx='{x}' cy='{top + 56}' r='4' fill='{colors.bright}'/>")
+  }
+
+  "{parts}\n"
+}
+
+fn gates_gutter(wave: Wave, top: Int) -> Html {
+  opened = bold_text(
+    margin,
+    top + 44,
+    13,
+    colors.muted,
+    wave.opened_gates.with_noun("gate opens", "gates open"),
+  )
+  if wave.waiting_gates == 0 { return opened }
+  "{opened}{text(margin, top + 62, 11, colors.muted, "{wave.waiting_gates} seen but still shut")}\n"
+}
+
+// A row's band takes half of the gap above it and half of the gap below.
+fn band_of(row: Row, layers: [Span]) -> Span {
+  (top, bottom) = (layers[row.first_layer].top, layers[row.last_layer].bottom)
+  Span {
+    top: if layers.get(row.first_layer - 1) is some(above) {
+      (above.bottom + top) / 2
+    } else {
+      top - row_padding
+    },
+    bottom: if layers.get(row.last_layer + 1) is some(below) {
+      (bottom + below.top) / 2
+    } else {
+      bottom + row_padding
+    },
+  }
+}
+
+fn draw_row(row: Row, band: Span, wave: Wave, width: Int) -> Html {
+  match row.kind {
+    :gates => gates_gutter(wave, band.top)
+    :finds => "<rect y='{band.top}' width='{width}' height='{band.bottom - band.top}' fill='{colors.band}'/>{finds_gutter(row.wave, wave, band.top)}"
+  }
+}
+
+// Each stroke leaves and arrives vertically, so that strokes join without a corner.
+fn path_of(route: Route) -> Text {
+  var path = "", pen: Point? = none
+  for stroke in route.strokes {
+    (from, to) = (stroke.from, stroke.to)
+    middle = (from.y + to.y) / 2
+    if pen != from { path.add("M{from.x} {from.y}") }
+    path.add(
+      if from.x == to.x { "V{to.y}" } else { "C{from.x} {middle} {to.x} {middle} {to.x} {to.y}" }
+    )
+    pen = to
+  }
+
+  path
+}
+
+fn stroke(path: Str, color: Str, width: F64, dashes: Str = "none") -> Html {
+  "<path d='{path}' fill='none' stroke='{color}' stroke-width='{width}' stroke-dasharray='{dashes}'/>"
+}
+
+fn arrowheads(tips: [Point], color: Str) -> Html {
+  path = tips.map(tip => "M{tip.x} {tip.y}l-5 -9h10z").join("")
+  "<path d='{path}' fill='{color}'/>"
+}
+
+fn draw_line(chart: Chart, line: Line, route: Route) -> Html {
+  path = path_of(route)
+  match line.kind {
+    :key(find) => {
+      color = captions.key_color(chart.palette, find)
+      "{stroke(path, color, 2.5)}{arrowheads(route.ends, color)}\n"
+    }
+    :passage => "{stroke(path, colors.muted, 1.5)}{arrowheads(route.ends, colors.muted)}\n"
+    :drop => "{stroke(path, colors.bright, 2.0, "2 4")}{arrowheads(route.ends, colors.bright)}\n"
+  }
+}
+
+fn rows(chart: Chart, placed: Layout, progression: Progression, width: Int) -> Section {
+  var backdrop = List<Html>(), graph = List<Html>(), bottom = 0
+  for row in chart.rows {
+    band = band_of(row, placed.layers)
+    backdrop.push(draw_row(row, band, progression.waves[row.wave - 1], width))
+    bottom = band.bottom
+  }
+
+  for at, line in chart.lines { graph.push(draw_line(chart, line, placed.routes[at])) }
+  for at, node in chart.nodes { graph.push(node.card.draw(placed.corners[at])) }
+  left = gutter_width + (width - margin - gutter_width - placed.width) / 2
+  Section {
+    height: row_padding + bottom,
+    drawing: "<g transform='translate(0 {row_padding})'>{backdrop}<g transform='translate({left} 0)'>\n{graph}</g></g>",
+  }
+}
+
+pub fn draw(world: World, progression: Progression) -> Text {
+  composed = chart.compose(world, progression)
+  placed = composed.lay_out()
+  title_width = card.text_width(world.title, title_size) + 2 * margin
+  width = max(max(min_width, title_width), gutter_width + placed.width + margin)
+  var parts = List<Html>(), height = 0
+  for section in [heading(world, progression), rows(composed, placed, progression, width)] {
+    parts.push("<g transform='translate(0 {height})'>{section.drawing}</g>\n")
+    height += section.height
+  }
+
+  height += margin
+  picture: Html = """
+    <svg xmlns='http://www.w3.org/2000/svg' width='{width}' height='{height}' viewBox='0 0 {width} {height}' font-family='Helvetica, Arial, sans-serif'>
+    <title>{world.title}</title>
+    <rect width='{width}' height='{height}' fill='{colors.page}'/>
+    {parts}</svg>
+
+    """
+  picture.xml()
+}
