@@ -1,6 +1,6 @@
 // What the card of each place and each gate says.
 
-import ./card { Card, Label, flow, paragraph }
+import ./card { Card, Label, flow, paragraph, unbroken }
 import ./colors
 import ./gates
 import ./places { PlaceId }
@@ -51,13 +51,9 @@ pub fn place_card(world: World, progression: Progression, palette: Palette, id: 
     outline = colors.bright
   }
 
-  // Each name is a label, so that a row never ends in the middle of one.
-  rows.append(flow(List.filled_by(names.size, at => Label {
-    style: :caption,
-    text: if at + 1 < names.size { "{names[at]}," } else { names[at] },
-    color: colors.bright,
-  })))
-
+  listed =
+    List.filled_by(names.size, at => if at + 1 < names.size { "{names[at]}," } else { names[at] })
+  rows.append(unbroken(:caption, listed, colors.bright))
   rows.append(flow(finds))
   if progression.ways_back[id] is some(way_back) {
     rows.append(way_back_note(way_back))
@@ -107,17 +103,18 @@ fn bypass_note(world: World, progression: Progression, id: GateId) -> List<List<
 
   note = paragraph(:note, "bypassable{route}", colors.bypass)
   area = facts.only_way_back_from else return note
-  note + paragraph(:caption, "but the only way back from {world.areas[area].name}", colors.muted)
+  note
+    + unbroken(:caption, ["but the only way back", "from {world.areas[area].name}"], colors.muted)
 }
 
 pub fn gate_card(world: World, progression: Progression, palette: Palette, id: GateId) -> Card {
   gate = world.gates[id]
   (near, far) = gates.sides(progression.exploration, gate)
-  arrow = if gate.is_one_way { "→" } else { "↔" }
-  ends = ["{world.areas[near].name} {arrow}", world.areas[far].name]
+  var ends: List<Text> = [world.areas[near].name, "→ {world.areas[far].name}"]
+  if gate.is_one_way { ends.push("(one way)") }
   is_bypassable = progression.gates[id].bypass is not none
   rows = paragraph(:heading, gate.name, colors.bright)
-    + flow(ends.map(text => Label { style: :caption, text, color: colors.muted }))
+    + unbroken(:caption, ends, colors.muted)
     + key_rows(world, progression, palette, id)
     + bypass_note(world, progression, id)
   outline: Text = if is_bypassable { colors.bypass } else { colors.muted }

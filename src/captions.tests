@@ -36,6 +36,6 @@ test "a place lists its areas, its abilities, its other finds and its way back" 
 
 test "a gate lists its near side first, then the keys that open it, and any bypass" {
   expect gate_lines(0)
-    == ["Climb", "Top ↔ Pit", "Claw", "bypassable from Hall", "but the only way back from Pit"]
-  expect gate_lines(1) == ["Door", "Hall → Vault", "Key + Claw", "or Bomb"]
+    == ["Climb", "Top → Pit", "Claw", "bypassable from Hall", "but the only way back from Pit"]
+  expect gate_lines(1) == ["Door", "Hall → Vault (one way)", "Key + Claw", "or Bomb"]
 }

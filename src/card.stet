@@ -31,7 +31,7 @@ fn char_width(char: Char) -> Int {
   match char {
     ' ' | 'i' | 'j' | 'l' | 'I' | '.' | ',' | '\'' => 29
     'f' | 't' | 'r' | '-' | '(' | ')' => 38
-    'm' | 'w' | 'M' | 'W' | '@' | '%' | '→' | '↔' | '—' => 95
+    'm' | 'w' | 'M' | 'W' | '@' | '%' | '→' | '—' => 95
     'A'..='Z' | '&' => 74
     '!'..='~' => 59
     else => [0, 74, 125][unicode.char_width(char).clamp(0, 2)]
@@ -75,6 +75,12 @@ pub fn flow(labels: [Label]) -> List<List<Label>> {
   }
 
   rows
+}
+
+// Breaks text into rows between these phrases, and never in the middle of one.
+pub fn unbroken(style: Style, phrases: [Text], color: Str) -> List<List<Label>> {
+  rows = flow(phrases.map(text => Label { style, text, color }))
+  rows.map(row => [Label { style, text: row.map(label => label.text).join(" "), color }])
 }
 
 pub fn Card.width(self) -> Int {

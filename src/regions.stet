@@ -32,6 +32,7 @@ fn open_exits(
 
 // A flag for each area, which is set if it has a route to the goal.
 fn leading_to(exits: graph.Graph, goal: AreaId) -> List<Bool> {
+  // allow(slow-guard): The guard looks at a list of one area.
   exits.reversed().reached([Int(goal)])
 }
 
