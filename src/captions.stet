@@ -107,16 +107,28 @@ fn bypass_note(world: World, progression: Progression, id: GateId) -> List<List<
     + unbroken(:caption, ["but the only way back", "from {world.areas[area].name}"], colors.muted)
 }
 
+// The wave that a long return goes back to.
+fn return_wave(progression: Progression, id: GateId) -> Int? {
+  opening = try progression.gates[id].opening
+  if not opening.is_long_return(progression.exploration) { return none }
+  progression.exploration.visits[opening.near]?.wave
+}
+
 pub fn gate_card(world: World, progression: Progression, palette: Palette, id: GateId) -> Card {
   gate = world.gates[id]
   (near, far) = gates.sides(progression.exploration, gate)
   var ends: List<Text> = [world.areas[near].name, "→ {world.areas[far].name}"]
   if gate.is_one_way { ends.push("(one way)") }
   is_bypassable = progression.gates[id].bypass is not none
-  rows = paragraph(:heading, gate.name, colors.bright)
+  var rows = paragraph(:heading, gate.name, colors.bright)
     + unbroken(:caption, ends, colors.muted)
     + key_rows(world, progression, palette, id)
     + bypass_note(world, progression, id)
-  outline: Text = if is_bypassable { colors.bypass } else { colors.muted }
+  var outline: Text = if is_bypassable { colors.bypass } else { colors.muted }
+  if return_wave(progression, id) is some(wave) {
+    rows.append(paragraph(:note, "long return to wave {wave}", colors.long_return))
+    outline = colors.long_return
+  }
+
   Card { shape: :chamfered, outline, is_dashed: is_bypassable, rows }
 }

@@ -22,6 +22,7 @@ pub type LineKind =
   | key(FindId)  // From the place of an ability to the gates that it opens.
   | passage      // From a gate to the places and gates behind it.
   | drop
+  | long_return  // From an early place to the gates there that open much later.
 
 pub data Line { kind: LineKind, source: Subject, targets: List<Subject> }
 
@@ -52,6 +53,10 @@ fn connect_gate(edit lines: Lines, progression: Progression, id: GateId, opening
 
   if gate_in_front(progression.exploration, opening) is some(front) {
     connect(edit lines, :passage, :gate(front), :gate(id))
+  }
+
+  if opening.is_long_return(progression.exploration) {
+    connect(edit lines, :long_return, :place(progression.places.of_area[opening.near]), :gate(id))
   }
 
   if opening.leads_onward(progression.exploration) {

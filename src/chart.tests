@@ -36,6 +36,26 @@ test "gates hang beneath their keys and the gates in front of them" {
   ]
 }
 
+test "a long return joins a gate to the place where it was first seen" {
+  chart = chart_of("""
+    start A
+    area A: First
+    area B: Second
+    area C: Third
+    area Vault
+    gate One: A <-> B needs First
+    gate Two: A <-> C needs Second
+    gate Three: Vault <-> A needs Third
+    """)
+
+  expect chart.lines.filter(line => line.kind is :long_return)
+    == [Line { kind: :long_return, source: place(0), targets: [gate(2)] }]
+  expect chart.nodes
+      .filter(node => node.shows([:note], "long return to wave 1"))
+      .map(node => node.subject)
+    == [gate(2)]
+}
+
 fn Node.shows(self, styles: [card.Style], name: Str) -> Bool {
   @card.rows.any(row => row.any(label => styles.has(label.style) and label.text == name))
 }

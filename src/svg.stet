@@ -128,6 +128,14 @@ fn arrowheads(tips: [Point], color: Str) -> Html {
   "<path d='{path}' fill='{color}'/>"
 }
 
+// The arrow points up, at the place that the player returns to.
+fn draw_long_return(route: Route) -> Html {
+  path = path_of(route)
+  glow: List<Html> = [13.0, 7.0].map(width => stroke(path, colors.long_return, width))
+  arrow = "M{route.start.x} {route.start.y - 2}l-7 14h14z"
+  "<g stroke-opacity='0.16'>{glow}</g>{stroke(path, colors.long_return, 2.5)}<path d='{arrow}' fill='{colors.long_return}'/>\n"
+}
+
 fn draw_line(chart: Chart, line: Line, route: Route) -> Html {
   path = path_of(route)
   match line.kind {
@@ -135,6 +143,7 @@ fn draw_line(chart: Chart, line: Line, route: Route) -> Html {
       color = captions.key_color(chart.palette, find)
       "{stroke(path, color, 2.5)}{arrowheads(route.ends, color)}\n"
     }
+    :long_return => draw_long_return(route)
     :passage => "{stroke(path, colors.muted, 1.5)}{arrowheads(route.ends, colors.muted)}\n"
     :drop => "{stroke(path, colors.bright, 2.0, "2 4")}{arrowheads(route.ends, colors.bright)}\n"
   }
