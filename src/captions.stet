@@ -107,6 +107,23 @@ fn bypass_note(world: World, progression: Progression, id: GateId) -> List<List<
     + unbroken(:caption, ["but the only way back", "from {world.areas[area].name}"], colors.muted)
 }
 
+// Says why a gate never opens.
+fn sealed_note(world: World, progression: Progression, id: GateId) -> List<List<Label>> {
+  if progression.gates[id].opening is not none { return [] }
+  (near, _) = gates.sides(progression.exploration, world.gates[id])
+  if not progression.exploration.has_reached(near) {
+    return paragraph(:note, "{world.areas[near].name} is never reached", colors.danger)
+  }
+
+  keys = Set.of(world.gates[id].key_sets.flat_map(key_set => key_set))
+  missing = keys.keys().filter(key => progression.exploration.pickups[key] is none)
+  paragraph(
+    :note,
+    "out of reach: {missing.map(key => world.finds[key].name).join(", ")}",
+    colors.danger,
+  )
+}
+
 // The wave that a long return goes back to.
 fn return_wave(progression: Progression, id: GateId) -> Int? {
   opening = try progression.gates[id].opening
@@ -123,6 +140,7 @@ pub fn gate_card(world: World, progression: Progression, palette: Palette, id: G
   var rows = paragraph(:heading, gate.name, colors.bright)
     + unbroken(:caption, ends, colors.muted)
     + key_rows(world, progression, palette, id)
+    + sealed_note(world, progression, id)
     + bypass_note(world, progression, id)
   var outline: Text = if is_bypassable { colors.bypass } else { colors.muted }
   if return_wave(progression, id) is some(wave) {

@@ -39,3 +39,19 @@ test "a gate lists its near side first, then the keys that open it, and any bypa
     == ["Climb", "Top → Pit", "Claw", "bypassable from Hall", "but the only way back from Pit"]
   expect gate_lines(1) == ["Door", "Hall → Vault (one way)", "Key + Claw", "or Bomb"]
 }
+
+test "a gate that never opens says why" {
+  world = read_world("""
+    start A
+    area A: Key
+    area B: Wings
+    gate Window: B <-> A needs Key + Wings
+    gate Chute: B -> A needs Key
+    """)
+
+  analysis = progression.analyze(world)
+  cards =
+    world.gate_ids().map(id => lines(gate_card(world, analysis, palette(world, analysis), id)))
+  expect cards[0] == ["Window", "A → B", "Key + Wings", "out of reach: Wings"]
+  expect cards[1] == ["Chute", "B → A (one way)", "Key", "B is never reached"]
+}

@@ -26,7 +26,14 @@ pub type LineKind =
 
 pub data Line { kind: LineKind, source: Subject, targets: List<Subject> }
 
-pub data Chart { rows: List<Row>, nodes: List<Node>, lines: List<Line>, palette: captions.Palette }
+pub data Chart {
+  rows: List<Row>,
+  nodes: List<Node>,
+  lines: List<Line>,
+  // The gates that never open, and then the places that are never reached.
+  unreachable: List<Card>,
+  palette: captions.Palette,
+}
 
 // The targets of each line, by its kind and source.
 type Lines = Map<(LineKind, Subject), List<Subject>>
@@ -148,6 +155,7 @@ pub fn compose(world: World, progression: Progression) -> Chart {
   var chart = Chart {
     rows: [],
     nodes: [],
+    unreachable: [],
     lines: find_lines(world, progression),
     palette: captions.palette(world, progression),
   }
@@ -157,6 +165,9 @@ pub fn compose(world: World, progression: Progression) -> Chart {
     chart.add_row(world, progression, wave, :finds)
   }
 
+  left_out =
+    subjects_in(world, progression, none, :gates) + subjects_in(world, progression, none, :finds)
+  chart.unreachable = left_out.map(subject => chart.card_of(world, progression, subject))
   chart
 }
 

@@ -3,7 +3,7 @@
 
 import markup
 import ./captions
-import ./card
+import ./card { Card }
 import ./chart { Chart, Line, Row }
 import ./colors
 import ./layout { Layout, Point, Route, Span }
@@ -14,6 +14,7 @@ const margin = 32
 const gutter_width = 220
 const min_width = 900
 const row_padding = 26
+const card_gap = 20
 const pips_that_fit = 12
 
 // A part of the picture, drawn from its own top edge.
@@ -166,13 +167,47 @@ fn rows(chart: Chart, placed: Layout, progression: Progression, width: Int) -> S
   }
 }
 
+// A hatched panel below the rows, which no line leads to. Its cards fill it from left to right.
+fn unreachable(cards: [Card], width: Int) -> Section {
+  if cards.is_empty() { return Section { height: 0, drawing: "" } }
+  top = margin + row_padding
+  var drawn = List<Html>(), corner = Point { x: gutter_width, y: top }, bottom = top + 40
+  for each_card in cards {
+    if corner.x > gutter_width and corner.x + each_card.width() > width - margin {
+      corner = Point { x: gutter_width, y: bottom + card_gap }
+    }
+
+    drawn.push(each_card.draw(corner))
+    bottom = max(bottom, corner.y + each_card.height())
+    corner.x += each_card.width() + card_gap
+  }
+
+  height = bottom + row_padding
+  Section {
+    height,
+    drawing: """
+      <pattern id='hatch' width='12' height='12' patternUnits='userSpaceOnUse' patternTransform='rotate(45)'><rect width='5' height='12' fill='{colors.danger}' opacity='0.07'/></pattern>
+      <rect x='{margin / 2}' y='{margin}' width='{width - margin}' height='{height - margin}' rx='12' fill='url(#hatch)' stroke='{colors.danger}' stroke-opacity='0.5'/>
+      {bold_text(margin, top + 12, 16, colors.danger, "Unreachable")}
+      {text(margin, top + 32, 11, colors.muted, "No wave opens or reaches these.")}
+      {drawn}
+      """,
+  }
+}
+
 pub fn draw(world: World, progression: Progression) -> Text {
   composed = chart.compose(world, progression)
   placed = composed.lay_out()
   title_width = card.text_width(world.title, title_size) + 2 * margin
-  width = max(max(min_width, title_width), gutter_width + placed.width + margin)
+  widest_card = composed.unreachable.map(left_out => left_out.width()).max() else 0
+  width = max(max(min_width, title_width), gutter_width + max(placed.width, widest_card) + margin)
+  sections = [
+    heading(world, progression),
+    rows(composed, placed, progression, width),
+    unreachable(composed.unreachable, width),
+  ]
   var parts = List<Html>(), height = 0
-  for section in [heading(world, progression), rows(composed, placed, progression, width)] {
+  for section in sections {
     parts.push("<g transform='translate(0 {height})'>{section.drawing}</g>\n")
     height += section.height
   }
