@@ -4,7 +4,8 @@
 const box_gap = 26
 const lane_gap = 6  // On each side of a lane.
 const port_gap = 16
-const min_layer_gap = 48
+const stub = 10  // A thread runs straight for this far at a block, which leaves room for an arrow.
+const min_layer_gap = 32
 const max_layer_gap = 150
 const sweep_count = 12
 
@@ -27,8 +28,9 @@ type Slot { layer: Size, width: Int, is_lane: Bool, above: List<Size> = [], belo
 // The part of a thread that goes from one layer to the next.
 type Hop { thread: Size, upper: Size, lower: Size }
 
-// The blocks' slots come first, so a block and its slot have the same position.
-type Grid { slots: List<Slot>, hops: List<Hop> = [] }
+// The blocks' slots come first, so a block and its slot have the same position. `lanes` lists each
+// thread's lanes, from the top.
+type Grid { slots: List<Slot>, hops: List<Hop> = [], lanes: List<List<Size>> = [] }
 
 fn Grid.join(edit self, thread: Size, upper: Size, lower: Size) {
   @slots[upper].below.push(lower)
@@ -54,6 +56,8 @@ fn Grid.new(blocks: [Block], threads: [Thread]) -> Grid {
 
       grid.join(at, trunk[blocks[target].layer - top - 1], target)
     }
+
+    grid.lanes.push(trunk[1..])
   }
 
   grid
@@ -127,6 +131,44 @@ fn Arrangement.sideways_length(self, grid: Grid) -> Int {
   grid.hops.sum(hop => (@centers[hop.upper] - @centers[hop.lower]).abs())
 }
 
+// The centers that a slot can move to without meeting its neighbors.
+type Leeway { left: Int = Int.min_value(), right: Int = Int.max_value() }
+
+fn Arrangement.leeway(self, grid: Grid, slot: Size) -> Leeway {
+  row = @rows[grid.slots[slot].layer]
+  at = row.partition_point(other => @centers[other] < @centers[slot])
+  reach = grid.slots[slot].reach()
+  var free = Leeway {}
+  if row.get(at - 1) is some(left) {
+    free.left = @centers[left] + grid.slots[left].reach() + reach
+  }
+
+  if row.get(at + 1) is some(right) {
+    free.right = @centers[right] - grid.slots[right].reach() - reach
+  }
+
+  free
+}
+
+// Lines up a thread's lanes, in runs that are as long as their neighbors allow.
+fn Arrangement.straighten(edit self, grid: Grid, lanes: [Size]) {
+  var first = 0
+  while first < lanes.size {
+    var shared = @leeway(grid, lanes[first]), end = first + 1
+    while end < lanes.size {
+      next = @leeway(grid, lanes[end])
+      if next.left > shared.right or next.right < shared.left { break }
+      shared = Leeway { left: max(shared.left, next.left), right: min(shared.right, next.right) }
+      end += 1
+    }
+
+    run = lanes[first..end]
+    center = (run.sum(lane => @centers[lane]) / run.size).clamp(shared.left, shared.right)
+    for lane in run { @centers[lane] = center }
+    first = end
+  }
+}
+
 // Sweeps down and up, and keeps the arrangement whose threads are shortest.
 fn arrange(grid: Grid, layer_count: Size) -> Arrangement {
   var current = Arrangement {
@@ -144,6 +186,11 @@ fn arrange(grid: Grid, layer_count: Size) -> Arrangement {
     }
   }
 
+  // Each thread that moves aside can make room for the next.
+  for _ in 0..sweep_count {
+    for lanes in grid.lanes { best.straighten(grid, lanes) }
+  }
+
   best
 }
 
@@ -151,7 +198,7 @@ fn arrange(grid: Grid, layer_count: Size) -> Arrangement {
 fn stack_layers(blocks: [Block], grid: Grid, centers: [Int], layer_count: Size) -> List<Span> {
   var heights = List.filled(layer_count, 0), gaps = List.filled(layer_count, min_layer_gap)
   for block in blocks {
-    heights[block.layer] = max(heights[block.layer], block.height)
+    heights[block.layer] = max(heights[block.layer], block.height + 2 * stub)
   }
 
   for hop in grid.hops {
@@ -210,7 +257,7 @@ fn route(
   for at, thread in threads {
     source = blocks[thread.source]
     span = layers[source.layer]
-    start = Point { x: exits[(thread.source, at)], y: span.top + source.height }
+    start = Point { x: exits[(thread.source, at)], y: span.top + stub + source.height }
     routes.push(Route {
       start,
       strokes: [Stroke { from: start, to: Point { x: start.x, y: span.bottom } }],
@@ -230,12 +277,9 @@ fn route(
       y: layers[lower.layer].top,
     }
 
-    route.strokes.push(Stroke { from, to })
-    if lower.is_lane {
-      route.strokes.push(Stroke { from: to, to: Point { x: to.x, y: layers[lower.layer].bottom } })
-    } else {
-      route.ends.push(to)
-    }
+    end = Point { x: to.x, y: if lower.is_lane { layers[lower.layer].bottom } else { to.y + stub } }
+    route.strokes.extend([Stroke { from, to }, Stroke { from: to, to: end }])
+    if not lower.is_lane { route.ends.push(end) }
   }
 
   routes
@@ -262,7 +306,7 @@ pub fn lay_out(blocks: [Block], threads: [Thread]) -> Layout {
     width: right - left,
     corners: List.filled_by(blocks.size, at => Point {
       x: centers[at] - blocks[at].width / 2,
-      y: layers[blocks[at].layer].top,
+      y: layers[blocks[at].layer].top + stub,
     }),
     routes: route(blocks, threads, grid, centers, layers),
     layers,

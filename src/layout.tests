@@ -7,9 +7,10 @@ test "a chain is a straight line" {
     [block(0), block(1), block(2)],
     [Thread { source: 0, targets: [1] }, Thread { source: 1, targets: [2] }],
   )
-  expect layout.corners == [Point { x: 13, y: 0 }, Point { x: 13, y: 88 }, Point { x: 13, y: 176 }]
-  expect layout.routes[0].start == Point { x: 63, y: 40 }
-  expect layout.routes[0].ends == [Point { x: 63, y: 88 }]
+  expect layout.corners
+    == [Point { x: 13, y: 10 }, Point { x: 13, y: 102 }, Point { x: 13, y: 194 }]
+  expect layout.routes[0].start == Point { x: 63, y: 50 }
+  expect layout.routes[0].ends == [Point { x: 63, y: 102 }]
 }
 
 test "crossed threads are untangled" {
@@ -18,6 +19,13 @@ test "crossed threads are untangled" {
     [Thread { source: 0, targets: [3] }, Thread { source: 1, targets: [2] }],
   )
   expect layout.corners[0].x == layout.corners[3].x and layout.corners[1].x == layout.corners[2].x
+}
+
+test "a long thread runs straight past blocks of different widths" {
+  blocks = [block(0), block(1), Block { ..block(2), width: 160 }, block(3), block(4)]
+  chain = List.filled_by(4, at => Thread { source: at, targets: [at + 1] })
+  route = lay_out(blocks, chain + [Thread { source: 0, targets: [4] }]).routes[4]
+  expect route.strokes.count(stroke => stroke.from.x != stroke.to.x) == 2
 }
 
 // Whether the inside of a block meets the rectangle between two points.

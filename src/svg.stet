@@ -13,7 +13,7 @@ import ./world { World }
 const margin = 32
 const gutter_width = 220
 const min_width = 900
-const row_padding = 26
+const row_padding = 18
 const card_gap = 20
 const pips_that_fit = 12
 
@@ -133,7 +133,7 @@ fn arrowheads(tips: [Point], color: Str) -> Html {
 fn draw_long_return(route: Route) -> Html {
   path = path_of(route)
   glow: List<Html> = [13.0, 7.0].map(width => stroke(path, colors.long_return, width))
-  arrow = "M{route.start.x} {route.start.y - 2}l-7 14h14z"
+  arrow = "M{route.start.x} {route.start.y}l-7 12h14z"
   "<g stroke-opacity='0.16'>{glow}</g>{stroke(path, colors.long_return, 2.5)}<path d='{arrow}' fill='{colors.long_return}'/>\n"
 }
 
