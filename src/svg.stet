@@ -1,12 +1,13 @@
-// Draws the whole picture: a heading, then the rows, with each wave's counts in a gutter beside
-// them.
+// Draws the whole picture: a heading and a legend, then the rows, with each wave's counts in a
+// gutter beside them.
 
 import markup
 import ./captions
 import ./card { Card }
 import ./chart { Chart, Line, Row }
 import ./colors
-import ./layout { Layout, Point, Route, Span }
+import ./layout { Layout, Point, Route, Span, Stroke }
+import ./pens
 import ./progression { Progression, Wave }
 import ./world { World }
 
@@ -44,6 +45,27 @@ fn heading(world: World, progression: Progression) -> Section {
 
   title = bold_text(margin, 56, title_size, colors.bright, world.title)
   Section { height: 104, drawing: "{title}{text(margin, 82, 14, colors.muted, summary)}\n" }
+}
+
+// A short line, for the legend.
+fn sample_at(x: Int) -> Route {
+  (start, end) = (Point { x, y: 0 }, Point { x, y: 24 })
+  Route { start, strokes: [Stroke { from: start, to: end }], ends: [end] }
+}
+
+fn legend() -> Section {
+  samples: List<(Int, Html, Text)> = [
+    (0, pens.key(sample_at(8), colors.ability(0)), "an ability opens a gate"),
+    (200, pens.passage(sample_at(8)), "a gate leads on"),
+    (360, pens.drop(sample_at(8)), "a one-way drop"),
+    (520, pens.long_return(sample_at(8)), "a long return to an earlier area"),
+  ]
+
+  entries: List<Html> = samples.map(((x, sample, meaning)) => {
+    "<g transform='translate({margin + x} 0)'>{sample}{text(26, 16, 12, colors.muted, meaning)}</g>"
+  })
+
+  Section { height: 44, drawing: "{entries}" }
 }
 
 fn finds_gutter(number: Int, wave: Wave, top: Int) -> Html {
@@ -104,49 +126,12 @@ fn draw_row(row: Row, band: Span, wave: Wave, width: Int) -> Html {
   }
 }
 
-// Each stroke leaves and arrives vertically, so that strokes join without a corner.
-fn path_of(route: Route) -> Text {
-  var path = "", pen: Point? = none
-  for stroke in route.strokes {
-    (from, to) = (stroke.from, stroke.to)
-    middle = (from.y + to.y) / 2
-    if pen != from { path.add("M{from.x} {from.y}") }
-    path.add(
-      if from.x == to.x { "V{to.y}" } else { "C{from.x} {middle} {to.x} {middle} {to.x} {to.y}" }
-    )
-    pen = to
-  }
-
-  path
-}
-
-fn stroke(path: Str, color: Str, width: F64, dashes: Str = "none") -> Html {
-  "<path d='{path}' fill='none' stroke='{color}' stroke-width='{width}' stroke-dasharray='{dashes}'/>"
-}
-
-fn arrowheads(tips: [Point], color: Str) -> Html {
-  path = tips.map(tip => "M{tip.x} {tip.y}l-5 -9h10z").join("")
-  "<path d='{path}' fill='{color}'/>"
-}
-
-// The arrow points up, at the place that the player returns to.
-fn draw_long_return(route: Route) -> Html {
-  path = path_of(route)
-  glow: List<Html> = [13.0, 7.0].map(width => stroke(path, colors.long_return, width))
-  arrow = "M{route.start.x} {route.start.y}l-7 12h14z"
-  "<g stroke-opacity='0.16'>{glow}</g>{stroke(path, colors.long_return, 2.5)}<path d='{arrow}' fill='{colors.long_return}'/>\n"
-}
-
 fn draw_line(chart: Chart, line: Line, route: Route) -> Html {
-  path = path_of(route)
   match line.kind {
-    :key(find) => {
-      color = captions.key_color(chart.palette, find)
-      "{stroke(path, color, 2.5)}{arrowheads(route.ends, color)}\n"
-    }
-    :long_return => draw_long_return(route)
-    :passage => "{stroke(path, colors.muted, 1.5)}{arrowheads(route.ends, colors.muted)}\n"
-    :drop => "{stroke(path, colors.bright, 2.0, "2 4")}{arrowheads(route.ends, colors.bright)}\n"
+    :key(find) => pens.key(route, captions.key_color(chart.palette, find))
+    :passage => pens.passage(route)
+    :drop => pens.drop(route)
+    :long_return => pens.long_return(route)
   }
 }
 
@@ -203,6 +188,7 @@ pub fn draw(world: World, progression: Progression) -> Text {
   width = max(max(min_width, title_width), gutter_width + max(placed.width, widest_card) + margin)
   sections = [
     heading(world, progression),
+    legend(),
     rows(composed, placed, progression, width),
     unreachable(composed.unreachable, width),
   ]

@@ -87,6 +87,18 @@ test "each gate is drawn once, below its keys, and bypassable only if it is" (se
   }
 }
 
+test "the legend explains each kind of line" {
+  texts = words_in(picture_of("start A\narea A")).map(word => word.text)
+  expect texts.has(
+    each(
+      "an ability opens a gate",
+      "a gate leads on",
+      "a one-way drop",
+      "a long return to an earlier area",
+    )
+  )
+}
+
 test "there's no unreachable panel if everything is reached" {
   expect not picture_of("start A\narea A").contains("Unreachable")
   expect picture_of("start A\narea A\narea B").contains("Unreachable")
