@@ -4,8 +4,10 @@ import cli
 import io
 import system
 import ./parse
-import ./progression
+import ./places { PlaceId }
+import ./progression { Progression }
 import ./svg
+import ./world { World }
 
 // Draws a chart of what unlocks what in a game world, as SVG.
 data Options {
@@ -36,6 +38,18 @@ fn report_mistake(mistake: parse.Mistake) -> u8 {
   io.report(1, "keys-and-gates: {system.unquoted_line(message)}")
 }
 
+// The waves assume that a player can return from anywhere, so the designer should know where not.
+fn warn_of_traps(world: World, analysis: Progression) {
+  for id: PlaceId, place in analysis.places.all {
+    if analysis.ways_back[id] is some(way_back) and way_back.is_trap() {
+      names = place.areas.map(area => world.areas[area].name).join(", ")
+      Log.line(
+        "keys-and-gates: warning: a player can't get back to the start from {system.unquoted_line(names)}"
+      )
+    }
+  }
+}
+
 fn run(options: Options) -> u8 {
   if would_overwrite_world(options) {
     return cli.report(cli.invalid("keys-and-gates", "--out is the world's own file"))
@@ -43,6 +57,7 @@ fn run(options: Options) -> u8 {
 
   world = parse.read_world(read_source(options))
   analysis = progression.analyze(world)
+  warn_of_traps(world, analysis)
   picture = svg.draw(world, analysis)
   io.save_or_print(options.out?.path(), add => add(picture))
   0

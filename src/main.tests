@@ -21,6 +21,17 @@ test "the chart is the same from a file or standard input, printed or saved" wit
   })
 }
 
+test "a drop with no way back gets a warning, and the chart is still drawn" with scenarios {
+  with_tool(() => {
+    expect run_command("-o new.svg", input: "{tiny}area Deep Pit\ndrop B -> Deep Pit")
+      == CommandResult {
+        stderr: "keys-and-gates: warning: a player can't get back to the start from Deep Pit\n",
+      }
+
+    expect read_file("new.svg") is some(picture) and picture.contains(">no way back<")
+  })
+}
+
 test "a mistake in the world exits with 1, and leaves the old chart" with scenarios {
   with_tool(() => {
     expect run_command("-o old.svg", input: "start A\narea A\npath A <-> B")
