@@ -41,11 +41,11 @@ fn report_mistake(mistake: parse.Mistake) -> u8 {
 // The waves assume that a player can return from anywhere, so the designer should know where not.
 fn warn_of_traps(world: World, analysis: Progression) {
   for id: PlaceId, place in analysis.places.all {
-    if analysis.ways_back[id] is some(way_back) and way_back.is_trap() {
-      names = place.areas.map(area => world.areas[area].name).join(", ")
-      Log.line(
-        "keys-and-gates: warning: a player can't get back to the start from {system.unquoted_line(names)}"
-      )
+    if place.wave is some(wave)
+        and analysis.ways_back[id] is some(way_back)
+        and way_back.is_trap() {
+      names = system.unquoted_line(place.areas.map(area => world.areas[area].name).join(", "))
+      Log.line("keys-and-gates: warning: entering {names} in wave {wave} leaves no way back")
     }
   }
 }

@@ -25,7 +25,7 @@ test "a drop with no way back gets a warning, and the chart is still drawn" with
   with_tool(() => {
     expect run_command("-o new.svg", input: "{tiny}area Deep Pit\ndrop B -> Deep Pit")
       == CommandResult {
-        stderr: "keys-and-gates: warning: a player can't get back to the start from Deep Pit\n",
+        stderr: "keys-and-gates: warning: entering Deep Pit in wave 2 leaves no way back\n",
       }
 
     expect read_file("new.svg") is some(picture) and picture.contains(">no way back<")
