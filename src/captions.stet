@@ -35,7 +35,7 @@ fn way_back_note(way_back: WayBack) -> List<List<Label>> {
 }
 
 pub fn place_card(world: World, progression: Progression, palette: Palette, id: PlaceId) -> Card {
-  names = progression.places.all[Int(id)].areas.map(area => world.areas[area].name)
+  names = progression.places.all[id].areas.map(area => world.areas[area].name)
   finds = progression.places.finds_in(id).sorted_by(find => palette[find] is none).map(find => {
     text = world.finds[find].name
     if palette[find] is some(color) {

@@ -77,8 +77,7 @@ fn connect_drops(edit lines: Lines, world: World, progression: Progression) {
     upper = progression.places.of_area[from]
     for exit in world.areas[from].exits {
       lower = progression.places.of_area[exit.to]
-      is_same_wave =
-        progression.places.all[Int(upper)].wave == progression.places.all[Int(lower)].wave
+      is_same_wave = progression.places.all[upper].wave == progression.places.all[lower].wave
       if exit.gate is none and upper != lower and is_same_wave {
         connect(edit lines, :drop, :place(upper), :place(lower))
       }

@@ -40,6 +40,22 @@ pub spec fn Exploration.is_visited_by(self, area: AreaId, wave: Int) -> Bool {
   @visit_of(area) is some(visit) and visit.wave <= wave
 }
 
+// Each pickup is from an area that holds the find, and no visit to such an area came sooner.
+pub spec fn Exploration.has_right_pickups(self, world: World) -> Bool {
+  (every find: FindId {
+    if @pickup_of(find) is some(pickup) {
+      finds_of(world, pickup.area).has(find)
+        and @visit_of(pickup.area) is some(visit)
+        and visit.wave == pickup.wave
+    }
+  })
+    and every area: AreaId {
+      if @visit_of(area) is some(visit) {
+        every find in finds_of(world, area) { @is_found_before(find, visit.wave + 1) }
+      }
+    }
+}
+
 // Each area and each find is in the earliest wave that can reach it, and has no wave if none can.
 pub spec fn Exploration.is_exact(self, world: World, removed: GateId?) -> Bool {
   (every area: AreaId, wave: Int {
@@ -163,6 +179,7 @@ fn Exploration.flood(edit self, world: World, removed: GateId?, wave: Int) {
 // Waves are numbered from 1. A gate that's `removed` is a wall, in both directions.
 pub fn explore(world: World, removed: GateId? = none) -> Exploration {
   claim result.is_exact(world, removed)
+  claim result.has_right_pickups(world)
 
   var exploration = Exploration {
     order: [],

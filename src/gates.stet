@@ -23,6 +23,22 @@ pub spec fn is_passable(world: World, gate: Gate, wave: Int) -> Bool {
     }
 }
 
+// The gate opens in the first wave that it's passable, and never if there's no such wave.
+pub spec fn opens_when_passable(world: World, gate: Gate, opening: Opening?) -> Bool {
+  every wave: Int {
+    if wave >= 1 {
+      (opening is some(opened) and opened.wave <= wave) == is_passable(world, gate, wave)
+    }
+  }
+}
+
+// It's opened with some of its own key sets, and every key in them is from an earlier wave.
+pub spec fn Opening.follows_its_keys(self, exploration: Exploration, gate: Gate) -> Bool {
+  not @key_sets.is_empty() and every keys in @key_sets {
+    gate.key_sets.has(keys) and every key in keys { exploration.is_found_before(key, @wave) }
+  }
+}
+
 // With the gate walled up, a player can still get to both of its sides.
 pub spec fn is_bypassable(world: World, id: GateId) -> Bool {
   Int(id) < world.gates.size
@@ -86,18 +102,8 @@ fn first_ready_wave(exploration: Exploration, key_sets: [List<FindId>]) -> Int? 
 // Returns none for a gate that never opens.
 pub fn opening(world: World, exploration: Exploration, gate: Gate) -> Opening? {
   proved require exploration.is_exact(world, none)
-  claim every wave: Int {
-    if wave >= 1 {
-      (result is some(opened) and opened.wave <= wave) == is_passable(world, gate, wave)
-    }
-  }
-
-  claim if result is some(opened) {
-    not opened.key_sets.is_empty() and every keys in opened.key_sets {
-      gate.key_sets.has(keys)
-        and every key in keys { exploration.is_found_before(key, opened.wave) }
-    }
-  }
+  claim opens_when_passable(world, gate, result)
+  claim if result is some(opened) { opened.follows_its_keys(exploration, gate) }
 
   prove every key: FindId, wave: Int {
     if wave >= 1 {

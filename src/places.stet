@@ -3,6 +3,7 @@
 
 import graph
 import ./explore { Exploration }
+import ./reach { finds_of }
 import ./regions { Regions }
 import ./world { AreaId, FindId, World }
 
@@ -16,6 +17,26 @@ pub data Places {
   all: List<Place>,
   of_area: SideTable<AreaId, PlaceId>,
   of_find: SideTable<FindId, PlaceId>,
+}
+
+pub spec fn Places.is_in_wave(self, place: PlaceId, wave: Int?) -> Bool {
+  Int(place) < @all.size and @all[place].wave == wave
+}
+
+// Every area and every find has a place, in the same wave that the exploration gave it.
+pub spec fn Places.keep_waves(self, world: World, exploration: Exploration) -> Bool {
+  @of_area.items.size == world.areas.size
+    and @of_find.items.size == world.finds.size
+    and (every area: AreaId {
+      if Int(area) < world.areas.size {
+        @is_in_wave(@of_area[area], exploration.visit_of(area)?.wave)
+      }
+    })
+    and every find: FindId {
+      if Int(find) < world.finds.size {
+        @is_in_wave(@of_find[find], exploration.pickup_of(find)?.wave)
+      }
+    }
 }
 
 pub fn Places.in_wave(self, wave: Int?) -> List<PlaceId> {
@@ -51,6 +72,10 @@ fn group_areas(world: World, exploration: Exploration, regions: Regions) -> List
 
 // Where a find is picked up, or else the first area that holds it.
 fn home_of(world: World, exploration: Exploration, find: FindId) -> AreaId {
+  proved require exploration.has_right_pickups(world)
+  claim finds_of(world, result).has(find)
+  claim exploration.visit_of(result)?.wave == exploration.pickup_of(find)?.wave
+
   if exploration.pickups[find] is some(pickup) { return pickup.area }
   AreaId(
     world.areas.find_where(area => area.finds.has(find)) else panic("some area lists each find")
@@ -59,23 +84,43 @@ fn home_of(world: World, exploration: Exploration, find: FindId) -> AreaId {
 
 // Places and their areas are in the order that the world lists them.
 pub fn condense(world: World, exploration: Exploration, regions: Regions) -> Places {
+  proved require exploration.has_right_pickups(world)
+  claim result.keep_waves(world, exploration)
+
   groups = group_areas(world, exploration, regions)
-  var all = List<Place>(), of_area = SideTable<AreaId, PlaceId>(), of_group = Map<Size, PlaceId>()
+  var places = Places { all: [], of_area: SideTable(), of_find: SideTable() }
+  var of_group = Map<(Int?, Size), PlaceId>()
   for at in 0..world.areas.size {
-    area = AreaId(at)
-    place = of_group.get(groups[at]) else PlaceId(all.size)
-    if Int(place) == all.size {
-      of_group[groups[at]] = place
-      all.push(Place { wave: exploration.visits[area]?.wave, areas: [] })
+    invariant places.of_area.items.size == at
+    invariant every key, place in of_group { places.is_in_wave(place, key.0) }
+    invariant every done: AreaId {
+      if Int(done) < at {
+        places.is_in_wave(places.of_area[done], exploration.visit_of(done)?.wave)
+      }
     }
 
-    all[Int(place)].areas.push(area)
-    of_area.push(place)
+    wave = exploration.visits[AreaId(at)]?.wave
+    group = (wave, groups[at])
+    if not of_group.has(group) {
+      of_group[group] = PlaceId(places.all.size)
+      places.all.push(Place { wave, areas: [] })
+    }
+
+    place = of_group[group]
+    places.all[place].areas.push(AreaId(at))
+    places.of_area.push(place)
   }
 
-  of_find = SideTable<FindId, PlaceId>.filled_by(
-    world.find_ids(),
-    find => of_area[home_of(world, exploration, find)],
-  )
-  Places { all, of_area, of_find }
+  for at in 0..world.finds.size {
+    invariant places.of_find.items.size == at
+    invariant every done: FindId {
+      if Int(done) < at {
+        places.is_in_wave(places.of_find[done], exploration.pickup_of(done)?.wave)
+      }
+    }
+
+    places.of_find.push(places.of_area[home_of(world, exploration, FindId(at))])
+  }
+
+  places
 }

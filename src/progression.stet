@@ -30,8 +30,16 @@ pub data Progression {
   waves: List<Wave>,
 }
 
+spec fn GateFacts.are_true(self, world: World, exploration: Exploration, id: GateId) -> Bool {
+  Int(id) < world.gates.size
+    and gates.opens_when_passable(world, world.gates[id], @opening)
+    and (if @opening is some(opened) { opened.follows_its_keys(exploration, world.gates[id]) })
+    and (@bypass is not none) == gates.is_bypassable(world, id)
+}
+
 fn gate_facts(world: World, exploration: Exploration, id: GateId) -> GateFacts {
   proved require exploration.is_exact(world, none)
+  claim result.are_true(world, exploration, id)
 
   bypass = gates.bypass(world, exploration, id)
   GateFacts {
@@ -61,6 +69,13 @@ fn Progression.count_wave(self, world: World, merged: Regions, wave: Int) -> Wav
 }
 
 pub fn analyze(world: World) -> Progression {
+  claim result.exploration.is_exact(world, none)
+  claim result.places.keep_waves(world, result.exploration)
+  claim result.gates.items.size == world.gates.size
+  claim every at, facts in result.gates.items {
+    facts.are_true(world, result.exploration, GateId(at))
+  }
+
   exploration = explore.explore(world)
   merged = Regions(world, exploration)
   condensed = places.condense(world, exploration, merged)

@@ -27,22 +27,6 @@ spec fn Exploration.is_ordered(self, wave: Int) -> Bool {
     }
 }
 
-// Each pickup is from an area that holds the find, and no visit to such an area came sooner.
-spec fn Exploration.has_right_pickups(self, world: World) -> Bool {
-  (every find: FindId {
-    if @pickup_of(find) is some(pickup) {
-      finds_of(world, pickup.area).has(find)
-        and @visit_of(pickup.area) is some(visit)
-        and visit.wave == pickup.wave
-    }
-  })
-    and every area: AreaId {
-      if @visit_of(area) is some(visit) {
-        every find in finds_of(world, area) { @is_found_before(find, visit.wave + 1) }
-      }
-    }
-}
-
 // Each visit leans only on those of lower rank.
 spec fn Exploration.is_sound(self, world: World, removed: GateId?) -> Bool {
   every area: AreaId {
