@@ -103,3 +103,14 @@ test "there's no unreachable panel if everything is reached" {
   expect not picture_of("start A\narea A").contains("Unreachable")
   expect picture_of("start A\narea A\narea B").contains("Unreachable")
 }
+
+const example: Str = embed "../examples/lantern-deep.world"
+
+test "the example world has bypasses, long returns, a trap and a sealed gate" {
+  texts = words_in(picture_of(example)).map(word => word.text)
+  expect texts.has("18 areas · 7 waves · up to 3 goals open at once · 2 of 11 gates bypassable")
+  expect texts.has(each("way back opens in wave 4", "no way back", "out of reach: Wings"))
+  expect texts.filter(text => text.starts_with("bypassable"))
+    == ["bypassable from Quarry", "bypassable from Belfry"]
+  expect texts.filter_map(text => text.strip_prefix("long return to wave ")) == ["1", "3", "1"]
+}
