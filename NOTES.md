@@ -14,3 +14,20 @@
 4. Nothing that I listed goes missing, and only what can't be reached is set apart as unreachable.
 5. Areas share a box only if a player can walk from each of them to the others.
 6. The chart can be read: boxes don't overlap, and no name can break the picture.
+
+## Other rules
+- A gate's far side is the one that's reached later. A shortcut between two areas that are reached
+  anyway is therefore bypassable, and says so if it's still the only way back from one of them.
+- A way around a gate counts even if it opens in a later wave than the gate does.
+- A gate that never opens is bypassable only if both of its sides are reached.
+- A gate hangs beneath every key set that's complete when it opens, and not only the first.
+- A gate that leads nowhere new is never a long return.
+- A find that several areas list is one find. If it's out of reach, it's drawn in the first of them.
+- A way back counts only if its keys come from earlier waves, lie on the way there, or can be
+  fetched from there. If not, the box says "no way back if entered this early".
+- Each box with no way back gets a warning on standard error. The exit code is still 0.
+- Only drops between two boxes of the same wave are drawn.
+- These are mistakes: a gate that needs something no area holds, an area that's unknown or listed
+  twice, a passage from an area to itself, and a missing or second start. Gates may share a name.
+- A `#` starts a comment at the start of a line or as a word by itself, so "Room #3" is a name.
+- `--out` replaces its file whole or not at all, and refuses the world's own file.
