@@ -131,17 +131,10 @@ fn Exploration.try_exits(edit self, world: World, removed: GateId?, from: AreaId
   claim @has_tried(world, removed, exits_of(world, from), wave)
 
   exits = world.areas[from].exits
-  for at, exit in exits {
-    invariant @is_consistent(world, removed, wave),
-      @extends(old self, wave),
-      (old @order).is_prefix_of(@order)
-    invariant @has_tried(world, removed, exits[..at], wave)
-
+  for exit in exits {
     if not @has_reached(exit.to) and @can_pass(world, removed, exit, wave) {
-      spec before = self
       proof step_is_sound(self, world, removed, from, exit, wave)
       @enter(world, exit.to, Visit { wave, rank: @order.size, from, gate: exit.gate })
-      proof stays_tried(before, self, world, removed, exits[..at], wave)
     }
   }
 }
@@ -156,10 +149,7 @@ fn Exploration.flood(edit self, world: World, removed: GateId?, wave: Int) {
 
   var next = 0
   while next < @order.size {
-    invariant 0 <= next <= @order.size
-    invariant @is_consistent(world, removed, wave),
-      @extends(old self, wave),
-      (old @order).is_prefix_of(@order)
+    // The areas before `next` have no open exit left to try.
     invariant every rank in 0..next {
       @has_tried(world, removed, exits_of(world, @order[rank]), wave)
     }
@@ -194,6 +184,8 @@ pub fn explore(world: World, removed: GateId? = none) -> Exploration {
     invariant wave >= 1,
       exploration.is_consistent(world, removed, wave),
       exploration.is_visited_by(world.start, 1)
+
+    // A later wave can't give an earlier one anywhere new to go.
     invariant every done: Int {
       if done <= wave { exploration.is_closed(world, removed, done) }
     }
@@ -209,7 +201,6 @@ pub fn explore(world: World, removed: GateId? = none) -> Exploration {
     }
 
     if exploration.order.size == reached_count {
-      prove exploration.is_ordered(wave - 1)
       proof last_wave_is_exact(exploration, world, removed, wave)
       return exploration
     }

@@ -63,14 +63,7 @@ fn ready_wave(exploration: Exploration, keys: [FindId]) -> Int? {
   }
 
   var ready = 1
-  for at, key in keys {
-    invariant every wave: Int {
-      (ready <= wave)
-        == (wave >= 1 and every done in keys[..at] { exploration.is_found_before(done, wave) })
-    }
-
-    ready = max(ready, (try exploration.pickups[key]).wave + 1)
-  }
+  for key in keys { ready = max(ready, (try exploration.pickups[key]).wave + 1) }
 
   ready
 }
@@ -85,14 +78,7 @@ fn first_ready_wave(exploration: Exploration, key_sets: [List<FindId>]) -> Int? 
   }
 
   var first: Int? = none
-  for at, keys in key_sets {
-    invariant every wave: Int {
-      (first is some(ready) and ready <= wave)
-        == (wave >= 1 and any done in key_sets[..at] {
-          every key in done { exploration.is_found_before(key, wave) }
-        })
-    }
-
+  for keys in key_sets {
     if ready_wave(exploration, keys) is some(ready) { first = min(ready, first else ready) }
   }
 
@@ -104,12 +90,6 @@ pub fn opening(world: World, exploration: Exploration, gate: Gate) -> Opening? {
   proved require exploration.is_exact(world, none)
   claim opens_when_passable(world, gate, result)
   claim if result is some(opened) { opened.follows_its_keys(exploration, gate) }
-
-  prove every key: FindId, wave: Int {
-    if wave >= 1 {
-      is_findable(world, none, key, wave - 1) == exploration.is_found_before(key, wave)
-    }
-  }
 
   (near, far) = sides(exploration, gate)
   arrival = try exploration.visits[near]

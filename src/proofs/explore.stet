@@ -102,18 +102,6 @@ proof fn walk_stays_possible(
   } by {
     walk_stays_possible(world, removed, home, wave - 1, depth - 1, later - 1, deeper - 1)
   }
-
-  prove every key: FindId {
-    if can_fetch(world, removed, key, wave - 1, depth - 1) {
-      can_fetch(world, removed, key, later - 1, deeper - 1)
-    }
-  }
-
-  prove every exit: Exit {
-    if can_cross(world, removed, exit, wave, depth - 1) {
-      can_cross(world, removed, exit, later, deeper - 1)
-    }
-  }
 }
 
 proof fn step_is_sound(
@@ -141,8 +129,6 @@ proof fn step_is_sound(
       walk_stays_possible(world, removed, pickup.area, visit.wave, visit.rank, wave - 1, depth)
     }
   }
-
-  prove can_cross(world, removed, exit, wave, depth)
 }
 
 proof fn stays_tried(
@@ -155,10 +141,6 @@ proof fn stays_tried(
 ) {
   require after.extends(before, wave), before.has_tried(world, removed, exits, wave)
   claim after.has_tried(world, removed, exits, wave)
-
-  prove every key: FindId {
-    after.is_found_before(key, wave) == before.is_found_before(key, wave)
-  }
 }
 
 proof fn stays_closed(
@@ -171,20 +153,6 @@ proof fn stays_closed(
 ) {
   require after.extends(before, wave), earlier < wave, before.is_closed(world, removed, earlier)
   claim after.is_closed(world, removed, earlier)
-
-  prove every area: AreaId {
-    after.is_visited_by(area, earlier) == before.is_visited_by(area, earlier)
-  }
-
-  prove every key: FindId {
-    after.is_found_before(key, earlier) == before.is_found_before(key, earlier)
-  }
-
-  prove every exit: Exit {
-    if after.is_passable(world, removed, exit, earlier) {
-      before.is_passable(world, removed, exit, earlier)
-    }
-  }
 }
 
 // A wave that reaches nothing new leaves nothing for a later one.
@@ -198,20 +166,6 @@ proof fn closed_for_good(
   require search.is_ordered(wave - 1), search.has_right_pickups(world)
   require search.is_closed(world, removed, wave), wave <= later
   claim search.is_closed(world, removed, later)
-
-  prove every area: AreaId {
-    search.is_visited_by(area, later) == search.is_visited_by(area, wave)
-  }
-
-  prove every key: FindId {
-    search.is_found_before(key, later) == search.is_found_before(key, wave)
-  }
-
-  prove every exit: Exit {
-    if search.is_passable(world, removed, exit, later) {
-      search.is_passable(world, removed, exit, wave)
-    }
-  }
 }
 
 proof fn closed_is_complete(
@@ -244,14 +198,6 @@ proof fn closed_is_complete(
   prove every key: FindId {
     if can_fetch(world, removed, key, wave - 1, depth - 1) { search.is_found_before(key, wave) }
   }
-
-  prove every exit: Exit {
-    if can_cross(world, removed, exit, wave, depth - 1) {
-      search.is_passable(world, removed, exit, wave)
-    }
-  }
-
-  prove search.is_closed(world, removed, wave)
 }
 
 proof fn visits_are_exact(
