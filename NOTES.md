@@ -16,8 +16,9 @@
 6. The chart can be read: boxes don't overlap, and no name can break the picture.
 
 ## Other rules
-- A gate's far side is the one that's reached later. A shortcut between two areas that are reached
-  anyway is therefore bypassable, and says so if it's still the only way back from one of them.
+- A two-way gate's far side is the one that's reached later, and a one-way gate's is where it leads.
+  So a shortcut between two areas that are reached anyway is bypassable. It says so if it's still
+  the only way back from one of them.
 - A way around a gate counts even if it opens in a later wave than the gate does.
 - A gate that never opens is bypassable only if both of its sides are reached.
 - A gate hangs beneath every key set that's complete when it opens, and not only the first.
