@@ -51,7 +51,7 @@ test "a gate opens in the first wave that the model can pass it" (seed: u64) {
   for at, gate in sketch.gates() {
     expected = List.filled_by(sketch.areas.size + 1, before => before + 1).first_where(wave => {
       held = sketch.held_in(wave)
-      reached = sketch.walk(sketch.areas[0], held)
+      reached = sketch.walk(sketch.start, held)
       gate.is_open(held)
         and (reached.has(gate.from) or (reached.has(gate.to) and not gate.is_one_way))
     })

@@ -10,14 +10,15 @@ pub data Link {
   key_sets: List<List<Text>>,  // This is empty for a path or a drop.
 }
 
-// Exploring starts in the first area.
-pub data Sketch { areas: List<Text>, finds: List<(Text, Text)>, links: List<Link> }
+pub data Sketch { start: Text, areas: List<Text>, finds: List<(Text, Text)>, links: List<Link> }
 
-// Most links join areas that are listed close together, which makes for many waves.
+// Most links join areas whose numbers are close, which makes for many waves. Half of the worlds
+// have extra drops, for pits and loops. The areas are listed in any order, so the start may not be
+// first.
 pub fn random_sketch(seed: u64) -> Sketch {
   var rng = random.new(seed)
   areas = List.filled_by(2 + rng.below(11), at => "A{at}")
-  var sketch = Sketch { areas, finds: [], links: [] }, placed = List<(Int, Text)>()
+  var sketch = Sketch { start: areas[0], areas, finds: [], links: [] }, placed = List<(Int, Text)>()
   for at, area in areas {
     for _ in 0..(if at == 0 { 1 } else { 0 }) + rng.below(3) {
       find = "K{rng.below(12)}"
@@ -51,6 +52,19 @@ pub fn random_sketch(seed: u64) -> Sketch {
     })
   }
 
+  for at in 0..rng.below(2) * rng.below(areas.size) {
+    from = 1 + rng.below(areas.size - 1)
+    to = if from + 1 < areas.size and rng.below(3) == 0 { from + 1 } else { rng.below(from) }
+    sketch.links.push(Link {
+      name: "D{at}",
+      from: areas[from],
+      to: areas[to],
+      is_one_way: true,
+      key_sets: [],
+    })
+  }
+
+  rng.shuffle(edit sketch.areas)
   sketch
 }
 
@@ -66,7 +80,7 @@ pub fn Sketch.without(self, gate: Link) -> Sketch {
 
 // Writes the world file.
 pub fn Sketch.source(self) -> Text {
-  var text = "start {@areas[0]}\n"
+  var text = "start {@start}\n"
   for area in @areas {
     finds = @finds_in(area).join(", ")
     text.add(if finds.is_empty() { "area {area}\n" } else { "area {area}: {finds}\n" })
@@ -112,7 +126,7 @@ pub fn Sketch.walk(self, from: Str, held: Set<Text>) -> Set<Text> {
 pub fn Sketch.waves(self) -> Map<Text, Int> {
   var waves = Map<Text, Int>(), held = Set<Text>()
   for wave in 1..=@areas.size {
-    for area in @walk(@areas[0], held) {
+    for area in @walk(@start, held) {
       for name in [area] + @finds_in(area) {
         if not waves.has(name) { waves[name] = wave }
       }
@@ -128,4 +142,19 @@ pub fn Sketch.waves(self) -> Map<Text, Int> {
 pub fn Sketch.held_in(self, wave: Int) -> Set<Text> {
   waves = @waves()
   Set.of(@finds.map(find => find.1).filter(find => waves.get(find) is some(found) and found < wave))
+}
+
+// The areas that share a box with this one, in the order that they're listed. They're of one wave,
+// each can be walked to from the others, and paths or drops join them.
+pub fn Sketch.box_of(self, area: Str) -> List<Text> {
+  waves = @waves()
+  held = @held_in(waves.get(area) else 1)
+  mates = @walk(area, held)
+    .filter(other => waves.get(other) == waves.get(area) and @walk(other, held).has(area))
+
+  joins = @links
+    .filter(link => link.key_sets.is_empty() and mates.has(link.from) and mates.has(link.to))
+    .map(link => Link { ..link, is_one_way: false })
+  joined = Sketch { ..self, links: joins }.walk(area, held)
+  @areas.filter(other => joined.has(other))
 }

@@ -62,3 +62,17 @@ test "each area and find is in one place, in the model's wave" (seed: u64) {
     expect place.finds.all(find => place.areas.any(area => sketch.finds_in(area).has(find)))
   }
 }
+
+test "areas share a place exactly when the model puts them in one box" (seed: u64) {
+  sketch = random_sketch(seed)
+  places = places_in(sketch.source())
+  for place in places {
+    expect not place.areas.is_empty()
+    for area in place.areas { expect place.areas == sketch.box_of(area) }
+  }
+
+  // Whatever the rule for merging is, a path can't be left between two boxes, since none is drawn.
+  for path in sketch.links.filter(link => link.key_sets.is_empty() and not link.is_one_way) {
+    expect places.any(place => place.areas.has(path.from) and place.areas.has(path.to))
+  }
+}
