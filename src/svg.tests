@@ -1,4 +1,5 @@
 // These tests read the finished picture, and compare it with the model.
+import ./drawing { Bounds, Drawing, Word }
 import ./model { random_sketch }
 import ./parse { read_world }
 
@@ -7,39 +8,12 @@ fn picture_of(source: Str) -> Text {
   draw(world, progression.analyze(world))
 }
 
-// A piece of text, and how far down the page it is.
-type Word { class: Text, y: Int, text: Text }
-
-fn attribute(tag: Str, name: Str) -> Str? { (try tag.cut_text(" {name}='").1).cut('\'').0 }
-
-fn words_in(picture: Str) -> List<Word> {
-  var words = List<Word>(), offsets = List<Int>()
-  for piece in picture.split('<') {
-    (tag, content) = piece.cut('>')
-    if tag == "g" or tag.starts_with("g ") {
-      shift = attribute(tag, "transform") else "translate(0 0)"
-      offsets.push(
-        shift.cut_last(' ').1?.trim_suffix(")").to_int() else panic("it's a translation")
-      )
-    } else if tag == "/g" {
-      _ = offsets.pop()
-    } else if tag.starts_with("text ") {
-      y = attribute(tag, "y")?.to_int() else panic("text has a y")
-      words.push(Word {
-        class: attribute(tag, "class") else "",
-        y: offsets.sum() + y,
-        text: content else "",
-      })
-    }
-  }
-
-  words
-}
+fn words_in(picture: Str) -> List<Word> { drawing.read(picture).words }
 
 // The wave whose label is nearest above this height, or none in the unreachable panel.
 fn wave_at(words: [Word], y: Int) -> Int? {
   labels = words.filter(word => word.text.starts_with("WAVE ") or word.text == "Unreachable")
-  label = labels.last_where(word => word.y <= y) else panic("all cards are under some label")
+  label = labels.last_where(word => word.at.y <= y) else panic("all cards are under some label")
   label.text.strip_prefix("WAVE ")?.to_int()
 }
 
@@ -51,7 +25,7 @@ test "each area and each find is drawn once, in its wave or else set apart" (see
     drawn = words.filter(
       word => (word.class == "ability" or word.class == "treasure") and word.text == find
     )
-    expect drawn.map(word => wave_at(words, word.y)) == [waves.get(find)]
+    expect drawn.map(word => wave_at(words, word.at.y)) == [waves.get(find)]
   }
 
   lists = words.filter(
@@ -61,7 +35,7 @@ test "each area and each find is drawn once, in its wave or else set apart" (see
   )
   for area in sketch.areas {
     drawn = lists.filter(word => word.text.replace(",", "").words().has(area))
-    expect drawn.map(word => wave_at(words, word.y)) == [waves.get(area)]
+    expect drawn.map(word => wave_at(words, word.at.y)) == [waves.get(area)]
   }
 }
 
@@ -74,11 +48,11 @@ test "each gate is drawn once, below its keys, and bypassable only if it is" (se
     [name] = words.filter(word => word.class == "heading" and word.text == gate.name)
       else panic("{gate.name} isn't drawn once")
     above = Set.of(
-      words.filter(word => word.class == "ability" and word.y < name.y).map(word => word.text)
+      words.filter(word => word.class == "ability" and word.at.y < name.at.y).map(word => word.text)
     )
     is_reached = waves.has(gate.from) or (waves.has(gate.to) and not gate.is_one_way)
     opens = is_reached and gate.is_open(Set.of(waves.keys()))
-    expect (wave_at(words, name.y) is not none) == opens
+    expect (wave_at(words, name.at.y) is not none) == opens
     expect not opens or gate.is_open(above)
 
     drawn = picture.lines().first_where(line => line.contains(">{gate.name}</text>")) else ""
@@ -113,4 +87,56 @@ test "the example world has bypasses, long returns, a trap and a sealed gate" {
   expect texts.filter(text => text.starts_with("bypassable"))
     == ["bypassable from Quarry", "bypassable from Belfry"]
   expect texts.filter_map(text => text.strip_prefix("long return to wave ")) == ["1", "3", "1"]
+}
+
+// Every box is on the page, clear of the others and of the margin's words, with its own words
+// inside.
+fn check_room(drawn: Drawing) {
+  for at, box in drawn.boxes {
+    expect drawn.page.holds(box.bounds) and box.bounds.left >= 220
+    expect not drawn.boxes[..at].any(other => other.bounds.overlaps(box.bounds))
+    for word in box.words {
+      // No style is smaller than this.
+      reach = card.text_width(word.text, 11) / 2
+      (x, y) = (word.at.x, word.at.y)
+      expect box.bounds.holds(Bounds { left: x - reach, top: y - 11, right: x + reach, bottom: y })
+      expect box.words.count(other => other.at.y == y and (other.at.x - x).abs() <= reach) == 1
+    }
+
+    // A place is on one stripe or in the panel, and a gate is on no stripe.
+    grounds = (drawn.stripes + [drawn.panel].filter_map(it => it)).filter(
+      ground => ground.overlaps(box.bounds)
+    )
+    expect grounds.all(ground => drawn.page.holds(ground) and ground.holds(box.bounds))
+    expect if box.is_gate {
+      grounds.all(ground => drawn.panel == ground)
+    } else {
+      grounds.size == 1
+    }
+  }
+}
+
+test "boxes are on the page, and don't overlap" (seed: u64) {
+  check_room(drawing.read(picture_of(random_sketch(seed).source())))
+}
+
+test "the page grows to hold many boxes, or long names, whether or not they're reached" {
+  (count, name) = each((20, "Room"), (2, "W".repeat(150)[..]))
+  is_reached = each(true, false)
+  var source = "start Hub\narea Hub: Key\n"
+  for at in 0..count {
+    source.add("area {name}{at}{if at % 3 == 0 { ": Coin {at}" } else { "" }}\n")
+    if is_reached { source.add("gate Door: Hub <-> {name}{at} needs Key\n") }
+  }
+
+  drawn = drawing.read(picture_of(source))
+  expect drawn.boxes.size == 1 + if is_reached { 2 * count } else { count }
+  check_room(drawn)
+}
+
+test "the page grows to hold a long title" {
+  title = "W".repeat(60)
+  drawn = drawing.read(picture_of("world {title}\nstart A\narea A"))
+  expect drawn.words[0].text == title
+  expect drawn.words[0].at.x + card.text_width(title, 28) <= drawn.page.right
 }

@@ -1,0 +1,110 @@
+// Reads a finished SVG back into what a person would see in it: boxes, words and stripes, where
+// they are on the page. It knows nothing of how the program placed them.
+
+import ./colors
+
+pub data Spot { x: Int, y: Int }
+pub data Bounds { left: Int, top: Int, right: Int, bottom: Int }
+
+// A piece of text, with the anchor of its baseline.
+pub data Word { class: Text, text: Text, color: Text, at: Spot }
+
+pub data Frame { bounds: Bounds, is_gate: Bool, outline: Text, is_dashed: Bool, words: List<Word> }
+
+pub data Drawing {
+  page: Bounds,
+  words: List<Word> = [],  // All of them, whether or not they're in a box.
+  boxes: List<Frame> = [],
+  stripes: List<Bounds> = [],  // One lies behind each row of finds.
+  panel: Bounds? = none,       // The hatched one.
+}
+
+pub fn Bounds.holds(self, inner: Bounds) -> Bool {
+  @left <= inner.left and inner.right <= @right and @top <= inner.top and inner.bottom <= @bottom
+}
+
+pub fn Bounds.overlaps(self, other: Bounds) -> Bool {
+  @left < other.right and other.left < @right and @top < other.bottom and other.top < @bottom
+}
+
+// An element's opening tag, and how far the groups around it have moved it.
+type Tag { source: Str, origin: Spot }
+
+fn Tag.get(self, name: Str) -> Str {
+  (_, some(rest)) = @source.cut_text(" {name}='") else return ""
+  rest.cut('\'').0
+}
+
+// The whole numbers in an attribute, such as a path or a translation.
+fn numbers_in(value: Str) -> List<Int> {
+  value.replace("-", " -").split_in(separators).filter_map(part => part.to_int())
+}
+
+const separators = ascii_set_where(byte => not byte.is_digit() and byte != '-')
+
+// As in SVG, a number that's left out is 0.
+fn Tag.number(self, name: Str) -> Int { numbers_in(@get(name)).first() else 0 }
+
+fn Tag.spot(self, x: Int, y: Int) -> Spot { Spot { x: @origin.x + x, y: @origin.y + y } }
+
+fn Tag.rectangle(self) -> Bounds {
+  Spot { x, y } = @spot(@number("x"), @number("y"))
+  Bounds { left: x, top: y, right: x + @number("width"), bottom: y + @number("height") }
+}
+
+// A gate's frame goes clockwise, from the left end of its top edge.
+fn Tag.octagon(self) -> Bounds {
+  [x, y, across, cut, _, down, ..] = numbers_in(@get("d")) else panic("it's an octagon")
+  Spot { x: left, y: top } = @spot(x - cut, y)
+  Bounds { left, top, right: left + across + 2 * cut, bottom: top + down + 2 * cut }
+}
+
+fn Tag.frame(self) -> Frame {
+  is_gate = @source.starts_with("path ")
+  Frame {
+    bounds: if is_gate { @octagon() } else { @rectangle() },
+    is_gate,
+    outline: @get("stroke"),
+    is_dashed: @get("stroke-dasharray") != "none",
+    words: [],
+  }
+}
+
+pub fn read(picture: Str) -> Drawing {
+  svg = Tag { source: picture.cut('>').0, origin: Spot { x: 0, y: 0 } }
+  var drawing = Drawing { page: svg.rectangle() }
+  expect numbers_in(svg.get("viewBox")) == [0, 0, drawing.page.right, drawing.page.bottom]
+
+  // A box is a group that begins with a frame.
+  var origins: List<Spot> = [svg.origin], is_in_box = false
+  for piece in picture.split('<') {
+    (source, content) = piece.cut('>')
+    tag = Tag { source, origin: origins[origins.size - 1] }
+    fill = tag.get("fill")
+    match source.cut(' ').0 {
+      "g" => origins.push(match numbers_in(tag.get("transform")) {
+        [x, y] => tag.spot(x, y)
+        else => tag.origin
+      })
+      "/g" => {
+        _ = origins.pop()
+        is_in_box = false
+      }
+      "text" => {
+        at = tag.spot(tag.number("x"), tag.number("y"))
+        word = Word { class: tag.get("class"), text: content else "", color: fill, at }
+        if is_in_box and edit drawing.boxes.last() is some(box) { box.words.push(word) }
+        drawing.words.push(word)
+      }
+      "rect" | "path" if fill == colors.place or fill == colors.gate => {
+        drawing.boxes.push(tag.frame())
+        is_in_box = true
+      }
+      "rect" if fill == colors.band => drawing.stripes.push(tag.rectangle())
+      "rect" if fill == "url(#hatch)" => drawing.panel = tag.rectangle()
+      else => {}
+    }
+  }
+
+  drawing
+}
