@@ -108,3 +108,13 @@ pub fn read(picture: Str) -> Drawing {
 
   drawing
 }
+
+pub fn Frame.words_of(self, class: Str) -> List<Word> { @words.filter(word => word.class == class) }
+
+// All that the box says in one style, as if it had never been wrapped.
+pub fn Frame.says(self, class: Str) -> Text { @words_of(class).map(word => word.text).join(" ") }
+
+// A gate's name, or a place's list of areas.
+pub fn Frame.title(self) -> Text {
+  @says(if @is_gate { "heading" } else { "caption" })
+}

@@ -1,4 +1,5 @@
 import server/scenarios { CommandResult, check_all_or_nothing, read_file, run_command }
+import ./model { random_sketch }
 
 const tiny = "world Tiny\nstart A\narea A: Key\narea B\ngate Door: A <-> B needs Key\n"
 
@@ -29,6 +30,18 @@ test "a drop with no way back gets a warning, and the chart is still drawn" with
       }
 
     expect read_file("new.svg") is some(picture) and picture.contains(">no way back<")
+  })
+}
+
+test "there's a warning for each of the model's traps, and no other" (seed: u64) with scenarios {
+  sketch = random_sketch(seed)
+  waves = sketch.waves()
+  warnings = sketch.boxes()
+    .filter(areas => sketch.way_back(areas[0]).starts_with("no way back"))
+    .map(areas => "entering {areas.join(", ")} in wave {waves[areas[0]]} leaves no way back")
+  stderr = warnings.map(warning => "keys-and-gates: warning: {warning}\n").join("")
+  with_tool(() => {
+    expect run_command("-o new.svg", input: sketch.source()) == CommandResult { stderr }
   })
 }
 

@@ -158,3 +158,35 @@ pub fn Sketch.box_of(self, area: Str) -> List<Text> {
   joined = Sketch { ..self, links: joins }.walk(area, held)
   @areas.filter(other => joined.has(other))
 }
+
+// The areas in each box of the chart.
+pub fn Sketch.boxes(self) -> List<List<Text>> { Set.of(@areas.map(area => @box_of(area))).keys() }
+
+// Every wave in which something could happen. The last one has every find that can be had.
+pub fn Sketch.all_waves(self) -> List<Int> { List.filled_by(@areas.size + 1, before => before + 1) }
+
+// What the chart should say of the way back from an area, which is nothing if it's open.
+pub fn Sketch.way_back(self, area: Str) -> Text {
+  wave = @waves().get(area) else return ""
+  opens = @all_waves()
+      .first_where(later => later >= wave and @walk(area, @held_in(later)).has(@start))
+    else return "no way back"
+  if opens == wave { return "" }
+
+  // She brings what's on her way in, and then picks up all that she can get to.
+  held = @held_in(wave)
+  var carried = copy held
+  for passed in @walk(@start, held) {
+    if @walk(passed, held).has(area) { carried.extend(@finds_in(passed)) }
+  }
+
+  for _ in @areas {
+    for found in @walk(area, carried) { carried.extend(@finds_in(found)) }
+  }
+
+  if @walk(area, carried).has(@start) {
+    "way back opens in wave {opens}"
+  } else {
+    "no way back if entered this early"
+  }
+}

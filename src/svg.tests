@@ -1,6 +1,6 @@
 // These tests read the finished picture, and compare it with the model.
 import ./drawing { Bounds, Drawing, Word }
-import ./model { random_sketch }
+import ./model { Sketch, random_sketch }
 import ./parse { read_world }
 
 fn picture_of(source: Str) -> Text {
@@ -139,4 +139,37 @@ test "the page grows to hold a long title" {
   drawn = drawing.read(picture_of("world {title}\nstart A\narea A"))
   expect drawn.words[0].text == title
   expect drawn.words[0].at.x + card.text_width(title, 28) <= drawn.page.right
+}
+
+fn check_places(sketch: Sketch, drawn: Drawing) {
+  places = drawn.boxes.filter(box => not box.is_gate)
+  expect places.map(box => box.title()).sorted()
+    == sketch.boxes().map(areas => areas.join(", ")).sorted()
+
+  waves = sketch.waves()
+  abilities = sketch.gates().flat_map(gate => gate.key_sets.flat_map(keys => keys))
+  for box in places {
+    areas = box.title().split_text(", ").list()
+    for find in box.words_of("ability") + box.words_of("treasure") {
+      expect (find.class == "ability") == abilities.has(find.text)
+      holders = sketch.areas.filter(area => sketch.finds_in(area).has(find.text))
+      expect holders.any(area => areas.has(area))
+      expect waves.has(find.text) or areas.has(holders[0])
+    }
+
+    is_start = areas.has(sketch.start)
+    for area in areas {
+      expect box.says("note")
+        == if is_start { "START: {sketch.start}" } else { sketch.way_back(area) }
+    }
+
+    expect (box.outline == colors.danger) == box.says("note").starts_with("no way back")
+    expect (box.outline == colors.bright) == is_start
+    expect not box.is_dashed
+  }
+}
+
+test "each place has the model's areas, finds and way back" (seed: u64) {
+  sketch = random_sketch(seed)
+  check_places(sketch, drawing.read(picture_of(sketch.source())))
 }
