@@ -6,7 +6,7 @@ import ./colors
 pub data Spot { x: Int, y: Int }
 pub data Bounds { left: Int, top: Int, right: Int, bottom: Int }
 
-// A piece of text, with the anchor of its baseline.
+// A piece of text, with the anchor of its baseline. An ability's color is its pill's.
 pub data Word { class: Text, text: Text, color: Text, at: Spot }
 
 pub data Frame { bounds: Bounds, is_gate: Bool, outline: Text, is_dashed: Bool, words: List<Word> }
@@ -76,7 +76,7 @@ pub fn read(picture: Str) -> Drawing {
   expect numbers_in(svg.get("viewBox")) == [0, 0, drawing.page.right, drawing.page.bottom]
 
   // A box is a group that begins with a frame.
-  var origins: List<Spot> = [svg.origin], is_in_box = false
+  var origins: List<Spot> = [svg.origin], is_in_box = false, pill = ""
   for piece in picture.split('<') {
     (source, content) = piece.cut('>')
     tag = Tag { source, origin: origins[origins.size - 1] }
@@ -92,7 +92,9 @@ pub fn read(picture: Str) -> Drawing {
       }
       "text" => {
         at = tag.spot(tag.number("x"), tag.number("y"))
-        word = Word { class: tag.get("class"), text: content else "", color: fill, at }
+        class = tag.get("class")
+        color = if class == "ability" { pill[..] } else { fill }
+        word = Word { class, text: content else "", color, at }
         if is_in_box and edit drawing.boxes.last() is some(box) { box.words.push(word) }
         drawing.words.push(word)
       }
@@ -100,6 +102,7 @@ pub fn read(picture: Str) -> Drawing {
         drawing.boxes.push(tag.frame())
         is_in_box = true
       }
+      "rect" if is_in_box => pill = fill
       "rect" if fill == colors.band => drawing.stripes.push(tag.rectangle())
       "rect" if fill == "url(#hatch)" => drawing.panel = tag.rectangle()
       else => {}
@@ -117,4 +120,21 @@ pub fn Frame.says(self, class: Str) -> Text { @words_of(class).map(word => word.
 // A gate's name, or a place's list of areas.
 pub fn Frame.title(self) -> Text {
   @says(if @is_gate { "heading" } else { "caption" })
+}
+
+// The first two names in a gate's captions, which read "NEAR → FAR".
+pub fn Frame.sides(self) -> (Text, Text) {
+  [near, "→", far, ..] = @says("caption").words().list() else panic("a gate names its sides")
+  (near, far)
+}
+
+pub fn Drawing.gate(self, name: Str) -> Frame {
+  [box] =
+    @boxes.filter(box => box.is_gate and box.title() == name) else panic("{name} isn't drawn once")
+  box
+}
+
+pub fn Drawing.ability(self, name: Str) -> Word {
+  @words.first_where(word => word.class == "ability" and word.text == name)
+    else panic("{name} isn't drawn")
 }

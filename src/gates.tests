@@ -49,14 +49,7 @@ test "a return is long after three waves, if it leads somewhere new" {
 test "a gate opens in the first wave that the model can pass it" (seed: u64) {
   sketch = random_sketch(seed)
   for at, gate in sketch.gates() {
-    expected = List.filled_by(sketch.areas.size + 1, before => before + 1).first_where(wave => {
-      held = sketch.held_in(wave)
-      reached = sketch.walk(sketch.start, held)
-      gate.is_open(held)
-        and (reached.has(gate.from) or (reached.has(gate.to) and not gate.is_one_way))
-    })
-
-    expect open_gate(sketch.source(), at)?.wave == expected
+    expect open_gate(sketch.source(), at)?.wave == sketch.opening_wave(gate)
   }
 }
 

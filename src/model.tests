@@ -190,3 +190,56 @@ pub fn Sketch.way_back(self, area: Str) -> Text {
     "no way back if entered this early"
   }
 }
+
+// The sides from which the gate can be passed.
+pub fn Link.entrances(self) -> List<Text> {
+  if @is_one_way { [@from] } else { [@from, @to] }
+}
+
+pub fn Sketch.opening_wave(self, gate: Link) -> Int? {
+  @all_waves().first_where(wave => {
+    held = @held_in(wave)
+    gate.is_open(held) and @walk(@start, held).has_any(Set.of(gate.entrances()))
+  })
+}
+
+// The key sets that are complete when the gate opens.
+pub fn Sketch.keys_used(self, gate: Link) -> List<List<Text>> {
+  held = @held_in(@opening_wave(gate) else return [])
+  gate.key_sets.filter(keys => keys.all(key => held.has(key)))
+}
+
+// Whether no earlier wave has been beyond the gate when it opens.
+pub fn Sketch.leads_onward(self, gate: Link, far: Str) -> Bool {
+  @opening_wave(gate) is some(wave) and @waves().get(far) == wave
+}
+
+// The wave that a long return to this gate goes back to.
+pub fn Sketch.long_return(self, gate: Link, near: Str, far: Str) -> Int? {
+  seen = try @waves().get(near)
+  opens = try @opening_wave(gate)
+  if opens - seen >= 3 and @leads_onward(gate, far) { seen } else { none }
+}
+
+// Each last step by which the area could first be entered, as the chart would word it.
+pub fn Sketch.ways_into(self, area: Str) -> List<Text> {
+  if area == @start { return [""] }
+  held = @held_in(@waves().get(area) else return [])
+
+  // A step from somewhere that's only reached through the area is no way in.
+  elsewhere = Sketch { ..self, links: @links.filter(link => link.from != area and link.to != area) }
+  outside = elsewhere.walk(@start, held)
+  @links.filter_map(link => {
+    from = try link.entrances().first_where(side => outside.has(side))
+    if not link.is_open(held) or (link.from != area and link.to != area) { return none }
+    if link.key_sets.is_empty() { " from {from}" } else { " via {link.name}" }
+  })
+}
+
+// The side that can't get to the start without the gate, even with every find that can be had.
+pub fn Sketch.side_that_needs(self, gate: Link) -> Text? {
+  held = @held_in(@areas.size + 1)
+  [gate.from, gate.to].first_where(
+    side => @walk(side, held).has(@start) and not @without(gate).walk(side, held).has(@start)
+  )
+}

@@ -1,6 +1,6 @@
 // These tests read the finished picture, and compare it with the model.
-import ./drawing { Bounds, Drawing, Word }
-import ./model { Sketch, random_sketch }
+import ./drawing { Bounds, Drawing, Frame, Word }
+import ./model { Link, Sketch, random_sketch }
 import ./parse { read_world }
 
 fn picture_of(source: Str) -> Text {
@@ -172,4 +172,78 @@ fn check_places(sketch: Sketch, drawn: Drawing) {
 test "each place has the model's areas, finds and way back" (seed: u64) {
   sketch = random_sketch(seed)
   check_places(sketch, drawing.read(picture_of(sketch.source())))
+}
+
+// When both sides are of one wave either may be the near one, unless only the gate leads to it.
+fn check_sides(sketch: Sketch, gate: Link, near: Text, far: Text) {
+  expect gate.entrances().has(near) and Set.of([near, far]) == Set.of([gate.from, gate.to])
+  waves = sketch.waves()
+  expect sketch.without(gate).waves().get(near) == waves.get(near)
+  if not gate.is_one_way and waves.get(far) is some(later) {
+    expect waves.get(near) is some(wave) and wave <= later
+  }
+}
+
+// The keys that open the gate come first, in their abilities' colors, and the rest are gray.
+fn check_keys(sketch: Sketch, drawn: Drawing, gate: Link, box: Frame) {
+  used = sketch.keys_used(gate).map(keys => Set.of(keys).keys())
+  var joined = List<Text>(), inks = List<Text>()
+  for keys in Set.of(used + gate.key_sets.map(keys => Set.of(keys).keys())) {
+    joined.push(keys.join(" + "))
+    for key in keys {
+      inks.push(if used.has(keys) { drawn.ability(key).color } else { colors.faded })
+    }
+  }
+
+  listed = box.words.filter(word => word.class == "key" or word.text == "+" or word.text == "or")
+  expect listed.map(word => word.text).join(" ") == joined.join(" or ")
+  expect box.words_of("key").map(word => word.color) == inks
+}
+
+fn why_sealed(sketch: Sketch, gate: Link, near: Text) -> Text {
+  if sketch.opening_wave(gate) is not none { return "" }
+  waves = sketch.waves()
+  if not waves.has(near) { return "{near} is never reached" }
+  keys = Set.of(gate.key_sets.flat_map(key_set => key_set)).keys()
+  "out of reach: {keys.filter(key => not waves.has(key)).join(", ")}"
+}
+
+fn check_gates(sketch: Sketch, drawn: Drawing) {
+  expect drawn.boxes.count(box => box.is_gate) == sketch.gates().size
+  for gate in sketch.gates() {
+    box = drawn.gate(gate.name)
+    (near, far) = box.sides()
+    check_sides(sketch, gate, near, far)
+    check_keys(sketch, drawn, gate, box)
+    expect box.says("caption").contains("(one way)") == gate.is_one_way
+
+    without = sketch.without(gate)
+    is_bypassable = without.waves().has(near) and without.waves().has(far)
+    expect box.is_dashed == is_bypassable
+    expect box.says("caption").cut_text("but the only way back from ").1
+      == if is_bypassable { sketch.side_that_needs(gate) } else { none }
+
+    long_return = sketch.long_return(gate, near, far).map(wave => "long return to wave {wave}")
+    expect (box.outline == colors.long_return) == (long_return is not none)
+    expect (box.outline == colors.bypass) == (is_bypassable and long_return is none)
+
+    bypasses: List<Text> = if is_bypassable {
+      without.ways_into(far).map(way => "bypassable{way}")
+    } else {
+      [""]
+    }
+
+    notes = bypasses.map(bypass => {
+      [why_sealed(sketch, gate, near), bypass, long_return else ""]
+        .filter(note => not note.is_empty())
+        .join(" ")
+    })
+
+    expect notes.has(box.says("note"))
+  }
+}
+
+test "each gate has the model's sides, keys, way around and long return" (seed: u64) {
+  sketch = random_sketch(seed)
+  check_gates(sketch, drawing.read(picture_of(sketch.source())))
 }
