@@ -1,5 +1,5 @@
-// Reads a finished SVG back into what a person would see in it: boxes, words and stripes, where
-// they are on the page. It knows nothing of how the program placed them.
+// Reads a finished SVG back into what a person would see in it: boxes, words, lines and stripes,
+// where they are on the page. It knows nothing of how the program placed them.
 
 import ./colors
 
@@ -11,10 +11,17 @@ pub data Word { class: Text, text: Text, color: Text, at: Spot }
 
 pub data Frame { bounds: Bounds, is_gate: Bool, outline: Text, is_dashed: Bool, words: List<Word> }
 
+pub data Pen { color: Text, width: Text, dashes: Text, is_lit: Bool }
+
+// A line is one path, which may fork. Each piece is straight, or curves within the rectangle
+// between its ends.
+pub data Trace { pen: Pen, pieces: List<(Spot, Spot)>, arrow_tips: List<Spot> = [] }
+
 pub data Drawing {
   page: Bounds,
   words: List<Word> = [],  // All of them, whether or not they're in a box.
   boxes: List<Frame> = [],
+  lines: List<Trace> = [],     // The legend's samples are among them.
   stripes: List<Bounds> = [],  // One lies behind each row of finds.
   panel: Bounds? = none,       // The hatched one.
 }
@@ -70,6 +77,35 @@ fn Tag.frame(self) -> Frame {
   }
 }
 
+fn Tag.pieces(self) -> List<(Spot, Spot)> {
+  var pieces = List<(Spot, Spot)>(), at = @origin
+  for step in @get("d").replace("M", "|M").replace("V", "|V").replace("C", "|C").split('|') {
+    to = match numbers_in(step) {
+      [] => continue
+      [y] => Spot { x: at.x, y: @origin.y + y }
+      [x, y] | [_, _, _, _, x, y] => @spot(x, y)
+      else => panic("a line only moves, falls or curves")
+    }
+
+    if not step.starts_with("M") { pieces.push((at, to)) }
+    at = to
+  }
+
+  pieces
+}
+
+fn Tag.trace(self, is_lit: Bool) -> Trace {
+  (color, width, dashes) = (@get("stroke"), @get("stroke-width"), @get("stroke-dasharray"))
+  Trace { pen: Pen { color, width, dashes, is_lit }, pieces: @pieces() }
+}
+
+fn Tag.arrow_tips(self) -> List<Spot> {
+  @get("d").split('M').filter_map(head => {
+    [x, y, ..] = numbers_in(head) else return none
+    @spot(x, y)
+  })
+}
+
 pub fn read(picture: Str) -> Drawing {
   svg = Tag { source: picture.cut('>').0, origin: Spot { x: 0, y: 0 } }
   var drawing = Drawing { page: svg.rectangle() }
@@ -105,6 +141,19 @@ pub fn read(picture: Str) -> Drawing {
       "rect" if is_in_box => pill = fill
       "rect" if fill == colors.band => drawing.stripes.push(tag.rectangle())
       "rect" if fill == "url(#hatch)" => drawing.panel = tag.rectangle()
+      "path" if is_in_box => {}
+      "path" if fill != "none" => if edit drawing.lines.last() is some(line) {
+        line.arrow_tips = tag.arrow_tips()
+      }
+
+      // A line that's drawn again over itself has a glow around it.
+      "path" => {
+        is_lit = drawing.lines.last() is some(under)
+          and under.arrow_tips.is_empty()
+          and under.pieces == tag.pieces()
+        if is_lit { _ = drawing.lines.pop() }
+        drawing.lines.push(tag.trace(is_lit))
+      }
       else => {}
     }
   }
@@ -137,4 +186,16 @@ pub fn Drawing.gate(self, name: Str) -> Frame {
 pub fn Drawing.ability(self, name: Str) -> Word {
   @words.first_where(word => word.class == "ability" and word.text == name)
     else panic("{name} isn't drawn")
+}
+
+pub fn Drawing.home_of(self, ability: Str) -> Frame {
+  word = @ability(ability)
+  @boxes.first_where(box => box.words.has(word)) else panic("{ability} is in no box")
+}
+
+pub fn Trace.start(self) -> Spot { @pieces[0].0 }
+
+// The points that no piece goes on from.
+pub fn Trace.ends(self) -> List<Spot> {
+  @pieces.map(piece => piece.1).filter(end => not @pieces.any(piece => piece.0 == end))
 }

@@ -1,5 +1,5 @@
 // These tests read the finished picture, and compare it with the model.
-import ./drawing { Bounds, Drawing, Frame, Word }
+import ./drawing { Bounds, Drawing, Frame, Pen, Word }
 import ./model { Link, Sketch, random_sketch }
 import ./parse { read_world }
 
@@ -246,4 +246,110 @@ fn check_gates(sketch: Sketch, drawn: Drawing) {
 test "each gate has the model's sides, keys, way around and long return" (seed: u64) {
   sketch = random_sketch(seed)
   check_gates(sketch, drawing.read(picture_of(sketch.source())))
+}
+
+// The pen of the sample that's just left of these words in the legend.
+fn legend_pen(drawn: Drawing, meaning: Str) -> Pen {
+  word = drawn.words.first_where(word => word.text == meaning) else panic("it's in the legend")
+  sample = drawn.lines.last_where(line => line.start().y < word.at.y and line.start().x < word.at.x)
+  sample?.pen else panic("it has a sample")
+}
+
+// A line from one box to another, by their titles.
+data Join { pen: Pen, from: Text, to: Text }
+
+// Follows each line from the bottom of one box to the tops of others, without crossing any.
+fn joins_in(drawn: Drawing) -> List<Join> {
+  var joins = List<Join>()
+  for line in drawn.lines.filter(line => line.start().y > drawn.stripes[0].top) {
+    start = line.start()
+    for (from, to) in line.pieces {
+      expect from == start or line.pieces.any(before => before.1 == from)
+      swept = Bounds {
+        left: min(from.x, to.x),
+        top: from.y,
+        right: max(from.x, to.x),
+        bottom: to.y,
+      }
+
+      expect from.y < to.y and drawn.page.holds(swept)
+      expect not drawn.boxes.any(box => box.bounds.overlaps(swept))
+    }
+
+    expect line.arrow_tips.sorted_by(tip => (tip.x, tip.y))
+      == if line.pen.is_lit { [start] } else { line.ends().sorted_by(tip => (tip.x, tip.y)) }
+    source = drawn.boxes.first_where(
+      box => box.bounds.bottom == start.y and box.bounds.left < start.x < box.bounds.right
+    ) else panic("a line starts at no box")
+    for end in line.ends() {
+      target = drawn.boxes.first_where(
+        box => box.bounds.top == end.y and box.bounds.left < end.x < box.bounds.right
+      ) else panic("a line ends at no box")
+      joins.push(Join { pen: line.pen, from: source.title(), to: target.title() })
+    }
+  }
+
+  joins
+}
+
+// A gate that's only come up to in the wave that opens it hangs from one other gate of that wave,
+// which leads to it by paths and drops. There may be several to choose from.
+fn gate_in_front(sketch: Sketch, drawn: Drawing, joins: [Join], gate: Link, near: Text) -> Text {
+  fronts = sketch.gates().filter(other => {
+    sketch.opening_wave(other) == sketch.opening_wave(gate)
+      and sketch.walk(drawn.gate(other.name).sides().1, Set()).has(near)
+      and joins.any(join => join.from == other.name and join.to == gate.name)
+  })
+
+  fronts.first()?.name else panic("{gate.name} hangs from no gate that's in front of it")
+}
+
+fn check_lines(sketch: Sketch, drawn: Drawing) {
+  key_pen = legend_pen(drawn, "an ability opens a gate")
+  passage = legend_pen(drawn, "a gate leads on")
+  drop = legend_pen(drawn, "a one-way drop")
+  long_return = legend_pen(drawn, "a long return to an earlier area")
+  expect Set.of([key_pen, passage, drop].map(pen => pen.width)).size == 3
+  expect long_return.is_lit and long_return.color == colors.long_return
+  expect not [key_pen, passage, drop].any(pen => pen.is_lit)
+
+  joins = joins_in(drawn)
+  waves = sketch.waves()
+  title_of = Map.of(sketch.areas, area => (area, sketch.box_of(area).join(", ")))
+  var expected = List<Join>()
+  for gate in sketch.gates() {
+    wave = sketch.opening_wave(gate) else continue
+    (near, far) = drawn.gate(gate.name).sides()
+    for key in Set.of(sketch.keys_used(gate).flat_map(keys => keys)) {
+      pen = Pen { ..key_pen, color: drawn.ability(key).color }
+      expected.push(Join { pen, from: drawn.home_of(key).title(), to: gate.name })
+    }
+
+    if waves[near] == wave {
+      front = gate_in_front(sketch, drawn, joins, gate, near)
+      expected.push(Join { pen: passage, from: front, to: gate.name })
+    }
+
+    if sketch.leads_onward(gate, far) {
+      expected.push(Join { pen: passage, from: gate.name, to: title_of[far] })
+    }
+
+    if sketch.long_return(gate, near, far) is not none {
+      expected.push(Join { pen: long_return, from: title_of[near], to: gate.name })
+    }
+  }
+
+  for link in sketch.links.filter(link => link.key_sets.is_empty() and waves.has(link.from)) {
+    (from, to) = (title_of[link.from], title_of[link.to])
+    if from != to and waves[link.from] == waves[link.to] {
+      _ = expected.push_unique(Join { pen: drop, from, to })
+    }
+  }
+
+  expect joins.sorted_by(join => "{join}") == expected.sorted_by(join => "{join}")
+}
+
+test "the lines join the boxes that the model joins, with the legend's pens" (seed: u64) {
+  sketch = random_sketch(seed)
+  check_lines(sketch, drawing.read(picture_of(sketch.source())))
 }
