@@ -21,7 +21,8 @@ pub data Drawing {
   page: Bounds,
   words: List<Word> = [],  // All of them, whether or not they're in a box.
   boxes: List<Frame> = [],
-  lines: List<Trace> = [],     // The legend's samples are among them.
+  lines: List<Trace> = [],  // The legend's samples are among them.
+  pips: List<Spot> = [],
   stripes: List<Bounds> = [],  // One lies behind each row of finds.
   panel: Bounds? = none,       // The hatched one.
 }
@@ -141,6 +142,7 @@ pub fn read(picture: Str) -> Drawing {
       "rect" if is_in_box => pill = fill
       "rect" if fill == colors.band => drawing.stripes.push(tag.rectangle())
       "rect" if fill == "url(#hatch)" => drawing.panel = tag.rectangle()
+      "circle" => drawing.pips.push(tag.spot(tag.number("cx"), tag.number("cy")))
       "path" if is_in_box => {}
       "path" if fill != "none" => if edit drawing.lines.last() is some(line) {
         line.arrow_tips = tag.arrow_tips()

@@ -12,16 +12,20 @@ pub data Link {
 
 pub data Sketch { start: Text, areas: List<Text>, finds: List<(Text, Text)>, links: List<Link> }
 
-// Most links join areas whose numbers are close, which makes for many waves. Half of the worlds
-// have extra drops, for pits and loops. The areas are listed in any order, so the start may not be
-// first.
+// In a deep world most gates need the latest find, for long returns. A steep one has more one-way
+// links and some ways back up, for pits and loops.
+type Terrain = mixed | deep | steep
+
+// Most links join areas whose numbers are close, which makes for many waves. The areas are listed
+// in any order, so the start may not be first.
 pub fn random_sketch(seed: u64) -> Sketch {
   var rng = random.new(seed)
+  terrain = Terrain.all[rng.below(3)]
   areas = List.filled_by(2 + rng.below(11), at => "A{at}")
   var sketch = Sketch { start: areas[0], areas, finds: [], links: [] }, placed = List<(Int, Text)>()
   for at, area in areas {
-    for _ in 0..(if at == 0 { 1 } else { 0 }) + rng.below(3) {
-      find = "K{rng.below(12)}"
+    for _ in 0..(if at == 0 or terrain is :deep { 1 } else { 0 }) + rng.below(3) {
+      find = "K{if terrain is :deep { placed.size } else { rng.below(12) }}"
       sketch.finds.push((area, find))
       placed.push((at, find))
     }
@@ -35,14 +39,14 @@ pub fn random_sketch(seed: u64) -> Sketch {
       choices = if rng.below(5) == 0 {
         placed
       } else {
-        placed.filter(find => find.0 < to).last_items(3)
+        placed.filter(find => find.0 < to).last_items(if terrain is :deep { 1 } else { 3 })
       }
 
       key_sets.push(List.filled_by(1 + rng.below(2), _ => choices[rng.below(choices.size)].1))
     }
 
     (first, second) = if rng.below(5) == 0 { (to, from) } else { (from, to) }
-    is_one_way = rng.below(4) == 0
+    is_one_way = rng.below(4) < if terrain is :steep { 3 } else { 1 }
     sketch.links.push(Link {
       name: "G{at}",
       from: areas[first],
@@ -52,15 +56,15 @@ pub fn random_sketch(seed: u64) -> Sketch {
     })
   }
 
-  for at in 0..rng.below(2) * rng.below(areas.size) {
+  for at in 0..(if terrain is :steep { rng.below(areas.size) } else { 0 }) {
     from = 1 + rng.below(areas.size - 1)
-    to = if from + 1 < areas.size and rng.below(3) == 0 { from + 1 } else { rng.below(from) }
+    to = rng.below(from)
     sketch.links.push(Link {
-      name: "D{at}",
+      name: "Up{at}",
       from: areas[from],
       to: areas[to],
       is_one_way: true,
-      key_sets: [],
+      key_sets: if rng.below(2) == 0 { [] } else { [[placed[rng.below(placed.size)].1]] },
     })
   }
 
@@ -242,4 +246,9 @@ pub fn Sketch.side_that_needs(self, gate: Link) -> Text? {
   [gate.from, gate.to].first_where(
     side => @walk(side, held).has(@start) and not @without(gate).walk(side, held).has(@start)
   )
+}
+
+pub fn Sketch.goals_in(self, wave: Int) -> Int {
+  waves = @waves()
+  Set.of(@finds.map(find => find.1)).count(find => waves.get(find) == wave)
 }

@@ -353,3 +353,100 @@ test "the lines join the boxes that the model joins, with the legend's pens" (se
   sketch = random_sketch(seed)
   check_lines(sketch, drawing.read(picture_of(sketch.source())))
 }
+
+fn plural(number: Int, noun: Str) -> Text { "{number} {noun}{if number == 1 { "" } else { "s" }}" }
+
+// What the left margin says between two heights.
+fn margin_between(drawn: Drawing, top: Int, bottom: Int) -> List<Text> {
+  drawn.words.filter(word => word.at.x < 220 and top < word.at.y <= bottom).map(word => word.text)
+}
+
+// Wave n has the nth stripe, and the gates that open in it are in the gap above that stripe.
+fn check_waves(sketch: Sketch, drawn: Drawing) {
+  waves = sketch.waves()
+  openings = sketch.gates().map(gate => sketch.opening_wave(gate))
+  last = openings.filter_map(wave => wave).max() else 1
+  end = drawn.panel?.top else drawn.page.bottom
+  expect drawn.stripes.size == waves.values().max()
+  for wave in 1..=last {
+    held = sketch.held_in(wave)
+    reached = sketch.walk(sketch.start, held)
+    if wave > 1 {
+      (top, bottom) = (drawn.stripes[wave - 2].bottom, drawn.stripes.get(wave - 1)?.top else end)
+      for at, gate in sketch.gates() {
+        expect (top < drawn.gate(gate.name).bounds.top < bottom) == (openings[at] == wave)
+      }
+
+      opened = openings.count(opening => opening == wave)
+      shut = sketch.gates()
+        .count(gate => reached.has_any(Set.of(gate.entrances())) and not gate.is_open(held))
+      var said: List<Text> = [if opened == 1 { "1 gate opens" } else { "{opened} gates open" }]
+      if shut > 0 { said.push("{shut} seen but still shut") }
+      expect margin_between(drawn, top, bottom) == said
+    }
+
+    stripe = drawn.stripes.get(wave - 1) else continue
+    connected = reached.count(area => sketch.walk(area, held).has(sketch.start))
+    expect margin_between(drawn, stripe.top, stripe.bottom) == [
+      "WAVE {wave}",
+      "{plural(sketch.goals_in(wave), "goal")} open",
+      "{connected} of {plural(reached.size, "area")} freely connected",
+    ]
+
+    expect Set.of(drawn.pips).count(pip => stripe.top < pip.y < stripe.bottom)
+      == sketch.goals_in(wave)
+  }
+
+  for at, gate in sketch.gates() {
+    expect (drawn.gate(gate.name).bounds.top > end) == (openings[at] is none)
+  }
+
+  expect (drawn.panel is not none)
+    == (openings.has(none) or sketch.areas.any(area => not waves.has(area)))
+
+  most_goals = sketch.all_waves().map(wave => sketch.goals_in(wave)).max() else 0
+  expect drawn.words[1].text.split_text(" · ").list() == [
+    plural(sketch.areas.size, "area"),
+    plural(last, "wave"),
+    "up to {plural(most_goals, "goal")} open at once",
+    "{drawn.boxes.count(box => box.is_dashed)} of {plural(openings.size, "gate")} bypassable",
+  ]
+}
+
+test "each wave has the model's gates and counts" (seed: u64) {
+  sketch = random_sketch(seed)
+  check_waves(sketch, drawing.read(picture_of(sketch.source())))
+}
+
+// A quick run tries few random worlds, and they might all be dull. So these are tried every time.
+test "a fixed set of worlds, which has every kind of note, matches the model" {
+  set_time_limit(120s)
+  var said = ""
+  for seed in 30..60 {
+    sketch = random_sketch(u64(seed))
+    drawn = drawing.read(picture_of(sketch.source()))
+    check_room(drawn)
+    check_places(sketch, drawn)
+    check_gates(sketch, drawn)
+    check_lines(sketch, drawn)
+    check_waves(sketch, drawn)
+    for box in drawn.boxes { said.add("{box.says("caption")} {box.says("note")}.") }
+  }
+
+  notes = [
+    "way back opens in wave",
+    "no way back.",
+    "no way back if entered this early",
+    "bypassable.",
+    "bypassable via",
+    "bypassable from",
+    "but the only way back",
+    "long return to wave 1",
+    "long return to wave 2",
+    "is never reached",
+    "out of reach",
+    "(one way)",
+  ]
+
+  expect notes.filter(note => not said.contains(note)) == []
+}
