@@ -34,6 +34,9 @@ fn char_width(char: Char) -> Int {
     'm' | 'w' | 'M' | 'W' | '@' | '%' | '→' | '—' => 95
     'A'..='Z' | '&' => 74
     '!'..='~' => 59
+
+    // These take no room in a terminal, or little, but a picture shows a wide mark for each.
+    '\u{0}'..='\u{1f}' | '\u{7f}'..='\u{9f}' | '\u{fffd}'..='\u{ffff}' => 125
     else => [0, 74, 125][unicode.char_width(char).clamp(0, 2)]
   }
 }

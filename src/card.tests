@@ -26,3 +26,8 @@ test "a name can't become markup" {
 
   expect card.draw(Point { x: 0, y: 0 }).xml().contains(">&lt;/text&gt; &amp; \u{fffd}</text>")
 }
+
+test "a control character gets room for the mark that's drawn in its place" {
+  char = each("\u{0}", "\u{1b}", "\u{7f}", "\u{9f}", "\u{fffd}", "\u{fffe}", "\u{ffff}")
+  expect text_width(char.repeat(30), 10) >= 300
+}
