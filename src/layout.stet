@@ -22,6 +22,21 @@ pub data Route { start: Point, strokes: List<Stroke> = [], ends: List<Point> = [
 // There's a top left corner for each block, and a route for each thread.
 pub data Layout { width: Int, layers: List<Span>, corners: List<Point>, routes: List<Route> }
 
+// Each block lies within its layer, and each layer is wholly above the next ones.
+pub spec fn Layout.stacks(self, blocks: [Block]) -> Bool {
+  @corners.size == blocks.size and run_downward(@layers) and every at, block in blocks {
+    block.layer < @layers.size
+      and @layers[block.layer].top < @corners[at].y
+      and @corners[at].y + block.height < @layers[block.layer].bottom
+  }
+}
+
+pub spec fn run_downward(layers: [Span]) -> Bool {
+  every lower in 0..layers.size {
+    every upper in 0..lower { layers[upper].bottom < layers[lower].top }
+  }
+}
+
 // The room that a block or a lane takes in a layer. `above` and `below` are the slots joined to it.
 type Slot { layer: Size, width: Int, is_lane: Bool, above: List<Size> = [], below: List<Size> = [] }
 
@@ -196,18 +211,36 @@ fn arrange(grid: Grid, layer_count: Size) -> Arrangement {
 
 // A gap is taller where threads go a long way sideways, so that they can be told apart.
 fn stack_layers(blocks: [Block], grid: Grid, centers: [Int], layer_count: Size) -> List<Span> {
+  claim run_downward(result)
+  claim every block in blocks {
+    block.layer < result.size
+      and result[block.layer].top + block.height + 2 * stub <= result[block.layer].bottom
+  }
+
   var heights = List.filled(layer_count, 0), gaps = List.filled(layer_count, min_layer_gap)
-  for block in blocks {
+  for at, block in blocks {
+    invariant heights.size == layer_count, every height in heights { height >= 0 }
+    invariant every done in blocks[..at] {
+      done.layer < layer_count and heights[done.layer] >= done.height + 2 * stub
+    }
+
     heights[block.layer] = max(heights[block.layer], block.height + 2 * stub)
   }
 
   for hop in grid.hops {
+    invariant every gap in gaps { gap > 0 }
+
     edit gap = gaps[grid.slots[hop.upper].layer]
     gap = ((centers[hop.upper] - centers[hop.lower]).abs() / 6).clamp(gap, max_layer_gap)
   }
 
   var layers = List<Span>(), top = 0
   for layer, height in heights {
+    invariant layers.size == layer, run_downward(layers)
+    invariant every at, span in layers {
+      span.bottom < top and span.bottom == span.top + heights[at]
+    }
+
     layers.push(Span { top, bottom: top + height })
     top += height + gaps[layer]
   }
@@ -291,6 +324,7 @@ pub fn lay_out(blocks: [Block], threads: [Thread]) -> Layout {
     thread => not thread.targets.is_empty()
       and thread.targets.all(target => blocks[target].layer > blocks[thread.source].layer)
   )
+  claim result.stacks(blocks)
 
   layer_count = (blocks.map(block => block.layer).max() else 0) + 1
   grid = Grid(blocks, threads)
