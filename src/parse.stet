@@ -63,7 +63,17 @@ type Reader {
   find_ids: Map<Text, FindId> = Map(),
 }
 
+// No two finds can have one name, since the name leads back to the find.
+spec fn Reader.indexes_finds(self) -> Bool {
+  every at, find in @world.finds {
+    @find_ids.get(unicode.name_key(find.name)) is some(id) and Int(id) == at
+  }
+}
+
 fn Reader.declare_area(edit self, line: Line) {
+  proved require @indexes_finds()
+  claim @indexes_finds()
+
   (written, listed) = line.rest.cut(':')
   var area = Area { name: line.name(written) }
   key = unicode.name_key(area.name)
@@ -81,6 +91,9 @@ fn Reader.declare_area(edit self, line: Line) {
 
 // Several areas may hold the same find.
 fn Reader.declare_find(edit self, name: Str) -> FindId {
+  proved require @indexes_finds()
+  claim @indexes_finds()
+
   key = unicode.name_key(name)
   if @find_ids.get(key) is some(known) { return known }
   id = FindId(@world.finds.size)
@@ -136,6 +149,8 @@ fn only_line(lines: [Line], keyword: Keyword) -> Line? {
 }
 
 pub fn read_world(text: Str) -> World {
+  claim if succeeds { result.has_distinct_finds() }
+
   lines = read_lines(text)
   var reader = Reader {
     world: World { title: "Keys and gates", start: AreaId(0), areas: [], finds: [], gates: [] },

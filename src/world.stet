@@ -29,6 +29,13 @@ pub data Gate {
   key_sets: List<List<FindId>>,
 }
 
+// A chart tells finds apart by their names alone.
+pub spec fn World.has_distinct_finds(self) -> Bool {
+  every later in 0..@finds.size {
+    every earlier in 0..later { @finds[FindId(earlier)].name != @finds[FindId(later)].name }
+  }
+}
+
 pub fn World.area_ids(self) -> List<AreaId> { List.filled_by(@areas.size, at => AreaId(at)) }
 pub fn World.find_ids(self) -> List<FindId> { List.filled_by(@finds.size, at => FindId(at)) }
 pub fn World.gate_ids(self) -> List<GateId> { List.filled_by(@gates.size, at => GateId(at)) }
