@@ -1,6 +1,8 @@
 // What the card of each place and each gate says.
 
-import ./card { Card, Label, flow, paragraph, unbroken }
+part proofs/captions
+
+import ./card { Card, Label, flow, has_no_finds, paragraph, times_shown, unbroken }
 import ./colors
 import ./gates
 import ./places { PlaceId }
@@ -26,6 +28,8 @@ pub fn key_color(palette: Palette, key: FindId) -> Text {
 }
 
 fn way_back_note(way_back: WayBack) -> List<List<Label>> {
+  claim has_no_finds(result)
+
   match way_back {
     :open => []
     :opens_in(wave) => paragraph(:note, "way back opens in wave {wave}", colors.muted)
@@ -34,9 +38,24 @@ fn way_back_note(way_back: WayBack) -> List<List<Label>> {
   }
 }
 
-pub fn place_card(world: World, progression: Progression, palette: Palette, id: PlaceId) -> Card {
-  names = progression.places.all[id].areas.map(area => world.areas[area].name)
-  finds = progression.places.finds_in(id).sorted_by(find => palette[find] is none).map(find => {
+// A label for each of the place's finds, with the abilities first.
+fn find_labels(
+  world: World,
+  progression: Progression,
+  palette: Palette,
+  id: PlaceId,
+) -> List<Label> {
+  claim if world.has_distinct_finds() {
+    every find: FindId {
+      if Int(find) < world.finds.size {
+        result.count(label => label.is_find(world.finds[find].name))
+          == Int(progression.places.holds(id, find))
+      }
+    }
+  }
+
+  finds = progression.places.finds_in(id).sorted_by(find => palette[find] is none)
+  labels = finds.map(find => {
     text = world.finds[find].name
     if palette[find] is some(color) {
       Label { style: :ability, text, color }
@@ -45,6 +64,45 @@ pub fn place_card(world: World, progression: Progression, palette: Palette, id: 
     }
   })
 
+  prove every find: FindId {
+    finds.count_of(find) == Int(progression.places.holds(id, find))
+  }
+
+  prove every at, find in finds {
+    Int(find) < world.finds.size and labels[at].is_find(world.finds[find].name)
+  }
+
+  prove every find: FindId {
+    if world.has_distinct_finds() and Int(find) < world.finds.size {
+      labels.count(label => label.is_find(world.finds[find].name)) == finds.count_of(find)
+    }
+  } by {
+    labels_count_finds(world, finds, labels, find)
+  }
+
+  labels
+}
+
+// The card shows each of the place's finds once, and no other.
+pub spec fn shows_finds_of(
+  card: Card,
+  world: World,
+  progression: Progression,
+  id: PlaceId,
+) -> Bool {
+  if world.has_distinct_finds() {
+    every find: FindId {
+      if Int(find) < world.finds.size {
+        times_shown(card.rows, world.finds[find].name) == Int(progression.places.holds(id, find))
+      }
+    }
+  }
+}
+
+pub fn place_card(world: World, progression: Progression, palette: Palette, id: PlaceId) -> Card {
+  claim shows_finds_of(result, world, progression, id)
+
+  names = progression.places.all[id].areas.map(area => world.areas[area].name)
   var rows = List<List<Label>>(), outline: Text = colors.outline
   if progression.places.of_area[world.start] == id {
     rows.append(paragraph(:note, "START: {world.areas[world.start].name}", colors.bright))
@@ -54,7 +112,7 @@ pub fn place_card(world: World, progression: Progression, palette: Palette, id: 
   listed =
     List.filled_by(names.size, at => if at + 1 < names.size { "{names[at]}," } else { names[at] })
   rows.append(unbroken(:caption, listed, colors.bright))
-  rows.append(flow(finds))
+  rows.append(flow(find_labels(world, progression, palette, id)))
   if progression.ways_back[id] is some(way_back) {
     rows.append(way_back_note(way_back))
     if way_back.is_trap() { outline = colors.danger }

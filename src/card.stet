@@ -25,6 +25,25 @@ pub type Shape = rounded | chamfered
 
 pub data Card { shape: Shape, outline: Text, is_dashed: Bool = false, rows: List<List<Label>> }
 
+pub spec fn Label.is_find(self, name: Text) -> Bool {
+  @style is :ability | :treasure and @text == name
+}
+
+// How many times these rows show the find. A key on a gate only refers to it.
+pub spec fn times_shown(rows: [List<Label>], name: Text) -> Int {
+  rows.sum(row => row.count(label => label.is_find(name)))
+}
+
+pub spec fn has_no_finds(rows: [List<Label>]) -> Bool {
+  every name: Text { times_shown(rows, name) == 0 }
+}
+
+pub spec fn are_all(rows: [List<Label>], style: Style, color: Str) -> Bool {
+  every row in rows {
+    every label in row { label.style == style and label.color == color }
+  }
+}
+
 // In hundredths of the font's size. The viewer picks the font, so these are a little wider than
 // bold Helvetica's.
 fn char_width(char: Char) -> Int {
@@ -60,6 +79,9 @@ fn wrap_width(total_width: Int, row_height: Int) -> Int {
 
 // Breaks text into rows at its spaces.
 pub fn paragraph(style: Style, text: Str, color: Str) -> List<List<Label>> {
+  claim are_all(result, style, color)
+  claim if style is not :ability | :treasure { has_no_finds(result) }
+
   limit = wrap_width(text_width(text, style.font_size), style.height)
   lines = wrapping.at_spaces(text, F64(limit), word => F64(text_width(word, style.font_size)))
   lines.map(line => [Label { style, text: line, color }])
@@ -67,9 +89,25 @@ pub fn paragraph(style: Style, text: Str, color: Str) -> List<List<Label>> {
 
 // Fills rows with whole labels.
 pub fn flow(labels: [Label]) -> List<List<Label>> {
+  claim every row in result {
+    every label in row { labels.has(label) }
+  }
+
+  claim every name: Text {
+    times_shown(result, name) == labels.count(label => label.is_find(name))
+  }
+
   limit = wrap_width(width_of(labels) + label_gap, height_of(labels))
   var rows = List<List<Label>>()
-  for label in labels {
+  for at, label in labels {
+    invariant every row in rows {
+      every placed in row { labels.has(placed) }
+    }
+
+    invariant every name: Text {
+      times_shown(rows, name) == labels[..at].count(done => done.is_find(name))
+    }
+
     if edit rows.last() is some(row) and width_of(row) + label_gap + label.width() <= limit {
       row.push(label)
     } else {
@@ -82,6 +120,9 @@ pub fn flow(labels: [Label]) -> List<List<Label>> {
 
 // Breaks text into rows between these phrases, and never in the middle of one.
 pub fn unbroken(style: Style, phrases: [Text], color: Str) -> List<List<Label>> {
+  claim are_all(result, style, color)
+  claim if style is not :ability | :treasure { has_no_finds(result) }
+
   rows = flow(phrases.map(text => Label { style, text, color }))
   rows.map(row => [Label { style, text: row.map(label => label.text).join(" "), color }])
 }

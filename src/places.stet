@@ -23,6 +23,10 @@ pub spec fn Places.is_in_wave(self, place: PlaceId, wave: Int?) -> Bool {
   Int(place) < @all.size and @all[place].wave == wave
 }
 
+pub spec fn Places.holds(self, place: PlaceId, find: FindId) -> Bool {
+  Int(find) < @of_find.items.size and @of_find[find] == place
+}
+
 // Every area and every find has a place, in the same wave that the exploration gave it.
 pub spec fn Places.keep_waves(self, world: World, exploration: Exploration) -> Bool {
   @of_area.items.size == world.areas.size
@@ -44,8 +48,14 @@ pub fn Places.in_wave(self, wave: Int?) -> List<PlaceId> {
 }
 
 pub fn Places.finds_in(self, place: PlaceId) -> List<FindId> {
+  claim every find: FindId { result.count_of(find) == Int(@holds(place, find)) }
+
   var finds = List<FindId>()
   for at, home in @of_find.items {
+    invariant every find: FindId {
+      finds.count_of(find) == Int(Int(find) < at and @holds(place, find))
+    }
+
     if home == place { finds.push(FindId(at)) }
   }
 

@@ -31,8 +31,10 @@ pub data Gate {
 
 // A chart tells finds apart by their names alone.
 pub spec fn World.has_distinct_finds(self) -> Bool {
-  every later in 0..@finds.size {
-    every earlier in 0..later { @finds[FindId(earlier)].name != @finds[FindId(later)].name }
+  every at, find in @finds {
+    every other_at, other in @finds {
+      if find.name == other.name { at == other_at }
+    }
   }
 }
 
