@@ -121,6 +121,13 @@ pub fn place_card(world: World, progression: Progression, palette: Palette, id: 
   Card { shape: :rounded, outline, rows }
 }
 
+// Only the note that says "bypassable" is in that color. A name might have the same words.
+pub spec fn has_bypass_note(rows: [List<Label>]) -> Bool {
+  any row in rows {
+    any label in row { label.style is :note and label.color == colors.bypass }
+  }
+}
+
 // A row or more for each key set. Those that the gate doesn't open with are gray, and come last.
 fn key_rows(
   world: World,
@@ -128,11 +135,17 @@ fn key_rows(
   palette: Palette,
   id: GateId,
 ) -> List<List<Label>> {
+  claim has_no_finds(result), not has_bypass_note(result)
+
   used = progression.gates[id].opening?.key_sets else []
   var rows = List<List<Label>>()
   for at, keys in world.gates[id].key_sets.sorted_by(keys => not used.has(keys)) {
+    invariant has_no_finds(rows), not has_bypass_note(rows)
+
     var labels = List<Label>()
     for position, key in keys {
+      invariant every label in labels { label.style is :caption | :key }
+
       joiner = if position > 0 { "+" } else if at > 0 { "or" } else { "" }
       if not joiner.is_empty() {
         labels.push(Label { style: :caption, text: joiner, color: colors.muted })
@@ -149,6 +162,9 @@ fn key_rows(
 }
 
 fn bypass_note(world: World, progression: Progression, id: GateId) -> List<List<Label>> {
+  claim has_no_finds(result)
+  claim if progression.gates[id].bypass is none { result.is_empty() }
+
   facts = progression.gates[id]
   arrival = facts.bypass else return []
   route = if arrival.gate is some(other) {
@@ -167,6 +183,8 @@ fn bypass_note(world: World, progression: Progression, id: GateId) -> List<List<
 
 // Says why a gate never opens.
 fn sealed_note(world: World, progression: Progression, id: GateId) -> List<List<Label>> {
+  claim has_no_finds(result), not has_bypass_note(result)
+
   if progression.gates[id].opening is not none { return [] }
   (near, _) = gates.sides(progression.exploration, world.gates[id])
   if not progression.exploration.has_reached(near) {
@@ -189,7 +207,16 @@ fn return_wave(progression: Progression, id: GateId) -> Int? {
   progression.exploration.visits[opening.near]?.wave
 }
 
+// A bypassable gate is dashed. Any other has none of the three marks.
+pub spec fn marks_bypass(card: Card, is_bypassable: Bool) -> Bool {
+  card.is_dashed == is_bypassable
+    and if has_bypass_note(card.rows) or card.outline == colors.bypass { is_bypassable }
+}
+
 pub fn gate_card(world: World, progression: Progression, palette: Palette, id: GateId) -> Card {
+  claim has_no_finds(result.rows)
+  claim marks_bypass(result, progression.gates[id].bypass is not none)
+
   gate = world.gates[id]
   (near, far) = gates.sides(progression.exploration, gate)
   var ends: List<Text> = [world.areas[near].name, "→ {world.areas[far].name}"]
