@@ -170,6 +170,7 @@ fn Exploration.flood(edit self, world: World, removed: GateId?, wave: Int) {
 pub fn explore(world: World, removed: GateId? = none) -> Exploration {
   claim result.is_exact(world, removed)
   claim result.has_right_pickups(world)
+  claim result.pickups.items.size == world.finds.size
 
   var exploration = Exploration {
     order: [],

@@ -43,6 +43,22 @@ pub spec fn Places.keep_waves(self, world: World, exploration: Exploration) -> B
     }
 }
 
+// Each area is listed once, by its own place, and a find's place has an area that holds it.
+pub spec fn Places.list_their_areas(self, world: World) -> Bool {
+  (every place: PlaceId, area: AreaId {
+    if Int(place) < @all.size {
+      @all[place].areas.count_of(area) == Int(@of_area.get(area) == place)
+    }
+  })
+    and every find: FindId {
+      if Int(find) < @of_find.items.size {
+        any area: AreaId {
+          finds_of(world, area).has(find) and @of_area.get(area) == @of_find[find]
+        }
+      }
+    }
+}
+
 pub fn Places.in_wave(self, wave: Int?) -> List<PlaceId> {
   List.filled_by(@all.size, at => PlaceId(at)).filter(id => @all[id].wave == wave)
 }
@@ -95,13 +111,27 @@ fn home_of(world: World, exploration: Exploration, find: FindId) -> AreaId {
 // Places and their areas are in the order that the world lists them.
 pub fn condense(world: World, exploration: Exploration, regions: Regions) -> Places {
   proved require exploration.has_right_pickups(world)
-  claim result.keep_waves(world, exploration)
+  proved require exploration.is_exact(world, none)
+  claim result.keep_waves(world, exploration), result.list_their_areas(world)
+  claim every place in result.all {
+    if place.wave is some(wave) { wave >= 1 }
+  }
 
   groups = group_areas(world, exploration, regions)
   var places = Places { all: [], of_area: SideTable(), of_find: SideTable() }
   var of_group = Map<(Int?, Size), PlaceId>()
   for at in 0..world.areas.size {
     invariant places.of_area.items.size == at
+    invariant every each_place in places.all {
+      if each_place.wave is some(number) { number >= 1 }
+    }
+
+    invariant every id: PlaceId, area: AreaId {
+      if Int(id) < places.all.size {
+        places.all[id].areas.count_of(area) == Int(places.of_area.get(area) == id)
+      }
+    }
+
     invariant every key, place in of_group { places.is_in_wave(place, key.0) }
     invariant every done: AreaId {
       if Int(done) < at {
@@ -123,6 +153,7 @@ pub fn condense(world: World, exploration: Exploration, regions: Regions) -> Pla
 
   for at in 0..world.finds.size {
     invariant places.of_find.items.size == at
+    invariant places.list_their_areas(world)
     invariant every done: FindId {
       if Int(done) < at {
         places.is_in_wave(places.of_find[done], exploration.pickup_of(done)?.wave)

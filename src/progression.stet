@@ -30,11 +30,31 @@ pub data Progression {
   waves: List<Wave>,
 }
 
-spec fn GateFacts.are_true(self, world: World, exploration: Exploration, id: GateId) -> Bool {
+pub spec fn GateFacts.are_true(self, world: World, exploration: Exploration, id: GateId) -> Bool {
   Int(id) < world.gates.size
     and gates.opens_when_passable(world, world.gates[id], @opening)
     and (if @opening is some(opened) { opened.follows_its_keys(exploration, world.gates[id]) })
     and (@bypass is not none) == gates.is_bypassable(world, id)
+}
+
+// A wave that's none is out of reach.
+pub spec fn Progression.has_wave(self, wave: Int?) -> Bool {
+  if wave is some(number) { 1 <= number <= @waves.size }
+}
+
+// All that the chart relies on. No place or gate is in a wave that the list of waves leaves out.
+pub spec fn Progression.is_true_of(self, world: World) -> Bool {
+  @exploration.is_exact(world, none)
+    and @exploration.pickups.items.size == world.finds.size
+    and @places.keep_waves(world, @exploration)
+    and @places.list_their_areas(world)
+    and (every place in @places.all { @has_wave(place.wave) })
+    and @gates.items.size == world.gates.size
+    and every id: GateId {
+      if Int(id) < world.gates.size {
+        @gates[id].are_true(world, @exploration, id) and @has_wave(@gates[id].opening?.wave)
+      }
+    }
 }
 
 fn gate_facts(world: World, exploration: Exploration, id: GateId) -> GateFacts {
@@ -69,12 +89,7 @@ fn Progression.count_wave(self, world: World, merged: Regions, wave: Int) -> Wav
 }
 
 pub fn analyze(world: World) -> Progression {
-  claim result.exploration.is_exact(world, none)
-  claim result.places.keep_waves(world, result.exploration)
-  claim result.gates.items.size == world.gates.size
-  claim every at, facts in result.gates.items {
-    facts.are_true(world, result.exploration, GateId(at))
-  }
+  claim result.is_true_of(world)
 
   exploration = explore.explore(world)
   merged = Regions(world, exploration)
@@ -89,8 +104,12 @@ pub fn analyze(world: World) -> Progression {
     waves: [],
   }
 
-  // The chart ends with the last wave in which a gate opens. Without gates, there's one wave.
-  last = progression.gates.items.filter_map(gate => gate.opening?.wave).max() else 1
+  // The chart ends with the last wave in which a gate opens or a place is reached.
+  last = max(
+    progression.gates.items.filter_map(gate => gate.opening?.wave).max() else 1,
+    progression.places.all.filter_map(place => place.wave).max() else 1,
+  )
+
   progression.waves = List.filled_by(last, at => progression.count_wave(world, merged, at + 1))
   progression
 }
