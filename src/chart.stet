@@ -2,9 +2,11 @@
 // wave, the gates that open in the second, its finds, and so on. A row has several layers if one of
 // its gates is behind another, or one of its places drops into another.
 
+part proofs/chart
+
 import graph
 import ./captions
-import ./card { Card }
+import ./card { Card, has_no_finds }
 import ./explore { Exploration }
 import ./gates { Opening }
 import ./layout
@@ -14,6 +16,7 @@ import ./world { AreaId, FindId, GateId, World }
 
 pub type Subject = place(PlaceId) | gate(GateId)
 pub data Node { subject: Subject, layer: Size, card: Card }
+pub data SetApart { subject: Subject, card: Card }
 
 pub type RowKind = gates | finds
 pub data Row { wave: Int, kind: RowKind, first_layer: Size, last_layer: Size }
@@ -31,8 +34,75 @@ pub data Chart {
   nodes: List<Node>,
   lines: List<Line>,
   // The gates that never open, and then the places that are never reached.
-  unreachable: List<Card>,
+  unreachable: List<SetApart>,
   palette: captions.Palette,
+}
+
+pub spec fn Subject.is_in(self, progression: Progression) -> Bool {
+  match self {
+    :place(id) => Int(id) < progression.places.all.size
+    :gate(id) => Int(id) < progression.gates.items.size
+  }
+}
+
+pub spec fn Subject.wave(self, progression: Progression) -> Int? {
+  if not @is_in(progression) { return none }
+  match self {
+    :place(id) => progression.places.all[id].wave
+    :gate(id) => progression.gates[id].opening?.wave
+  }
+}
+
+pub spec fn Subject.row_kind(self) -> RowKind {
+  if self is :gate(_) { :gates } else { :finds }
+}
+
+pub spec fn Subject.is_shown_by(self, card: Card, world: World, progression: Progression) -> Bool {
+  @is_in(progression) and match self {
+    :place(id) => captions.shows_finds_of(card, world, progression, id)
+    :gate(id) => has_no_finds(card.rows)
+      and captions.marks_bypass(card, progression.gates[id].bypass is not none)
+  }
+}
+
+// The order of rows, in which a wave's gates come before its finds.
+pub spec fn rank(wave: Int, kind: RowKind) -> Int { 2 * wave + Int(kind is :finds) }
+
+pub spec fn Row.holds(self, node: Node) -> Bool { @first_layer <= node.layer <= @last_layer }
+
+// Rows go down the chart in order, and don't share a layer.
+pub spec fn Chart.has_ordered_rows(self) -> Bool {
+  every at, upper in @rows {
+    upper.first_layer <= upper.last_layer and every later, lower in @rows {
+      if at < later {
+        upper.last_layer < lower.first_layer
+          and rank(upper.wave, upper.kind) < rank(lower.wave, lower.kind)
+      }
+    }
+  }
+}
+
+// Each node has the card of its subject, in the row of its subject's wave.
+pub spec fn Chart.has_right_nodes(self, world: World, progression: Progression) -> Bool {
+  every node in @nodes {
+    node.subject.is_shown_by(node.card, world, progression) and any row in @rows {
+      row.holds(node)
+        and row.wave == node.subject.wave(progression)
+        and row.kind == node.subject.row_kind()
+    }
+  }
+}
+
+// Every place and every gate has one card, which is set apart exactly when it has no wave.
+pub spec fn Chart.shows(self, world: World, progression: Progression) -> Bool {
+  @has_ordered_rows()
+    and @has_right_nodes(world, progression)
+    and (every apart in @unreachable { apart.subject.is_shown_by(apart.card, world, progression) })
+    and every subject: Subject {
+      @nodes.count(node => node.subject == subject) == Int(subject.wave(progression) is not none)
+        and @unreachable.count(apart => apart.subject == subject)
+          == Int(subject.is_in(progression) and subject.wave(progression) is none)
+    }
 }
 
 // The targets of each line, by its kind and source.
@@ -99,6 +169,8 @@ fn find_lines(world: World, progression: Progression) -> List<Line> {
 
 // How far down in its row each subject has to be, for every line within the row to run downward.
 fn depths(subjects: [Subject], lines: [Line]) -> List<Size> {
+  claim result.size == subjects.size
+
   positions = Map.of_pairs(List.filled_by(subjects.size, at => (subjects[at], at)))
   var below = List.filled(subjects.size, List<Int>())
   for line in lines {
@@ -118,16 +190,38 @@ fn depths(subjects: [Subject], lines: [Line]) -> List<Size> {
   found
 }
 
-fn subjects_in(world: World, progression: Progression, wave: Int?, kind: RowKind) -> List<Subject> {
-  match kind {
-    :gates => world.gate_ids()
-      .filter(id => progression.gates[id].opening?.wave == wave)
-      .map(id => Subject.gate(id))
-    :finds => progression.places.in_wave(wave).map(id => Subject.place(id))
+fn subjects_in(progression: Progression, wave: Int?, kind: RowKind) -> List<Subject> {
+  claim every subject: Subject {
+    result.count_of(subject) == Int(subject.belongs(progression, wave, kind))
   }
+
+  var subjects = List<Subject>()
+  match kind {
+    :gates => for at, facts in progression.gates.items {
+      invariant every subject: Subject {
+        subjects.count_of(subject)
+          == Int(subject is :gate(id) and Int(id) < at and subject.belongs(progression, wave, kind))
+      }
+
+      if facts.opening?.wave == wave { subjects.push(:gate(GateId(at))) }
+    }
+    :finds => for at, place in progression.places.all {
+      invariant every subject: Subject {
+        subjects.count_of(subject) == Int(
+          subject is :place(id) and Int(id) < at and subject.belongs(progression, wave, kind)
+        )
+      }
+
+      if place.wave == wave { subjects.push(:place(PlaceId(at))) }
+    }
+  }
+
+  subjects
 }
 
 fn Chart.card_of(self, world: World, progression: Progression, subject: Subject) -> Card {
+  claim subject.is_shown_by(result, world, progression)
+
   match subject {
     :place(id) => captions.place_card(world, progression, @palette, id)
     :gate(id) => captions.gate_card(world, progression, @palette, id)
@@ -136,12 +230,21 @@ fn Chart.card_of(self, world: World, progression: Progression, subject: Subject)
 
 // The first wave has no gates, and the last may have no places, so an empty row is left out.
 fn Chart.add_row(edit self, world: World, progression: Progression, wave: Int, kind: RowKind) {
-  subjects = subjects_in(world, progression, wave, kind)
+  proved require @is_filled_before(world, progression, rank(wave, kind)), wave >= 1
+  claim @is_filled_before(world, progression, rank(wave, kind) + 1)
+
+  subjects = subjects_in(progression, wave, kind)
   offsets = depths(subjects, @lines)
   deepest = offsets.max() else return
   first_layer = if @rows.last() is some(above) { above.last_layer + 1 } else { 0 }
   @rows.push(Row { wave, kind, first_layer, last_layer: first_layer + deepest })
   for at, subject in subjects {
+    invariant @has_right_nodes(world, progression)
+    invariant every other: Subject {
+      @nodes.count(node => node.subject == other)
+        == (old @nodes).count(node => node.subject == other) + subjects[..at].count_of(other)
+    }
+
     @nodes.push(Node {
       subject,
       layer: first_layer + offsets[at],
@@ -151,6 +254,9 @@ fn Chart.add_row(edit self, world: World, progression: Progression, wave: Int, k
 }
 
 pub fn compose(world: World, progression: Progression) -> Chart {
+  proved require progression.is_true_of(world)
+  claim result.shows(world, progression)
+
   var chart = Chart {
     rows: [],
     nodes: [],
@@ -159,14 +265,16 @@ pub fn compose(world: World, progression: Progression) -> Chart {
     palette: captions.palette(world, progression),
   }
 
-  for wave in 1..=progression.waves.size {
+  for wave in 1..progression.waves.size + 1 {
+    invariant chart.is_filled_before(world, progression, rank(wave, :gates))
+
     chart.add_row(world, progression, wave, :gates)
     chart.add_row(world, progression, wave, :finds)
   }
 
-  left_out =
-    subjects_in(world, progression, none, :gates) + subjects_in(world, progression, none, :finds)
-  chart.unreachable = left_out.map(subject => chart.card_of(world, progression, subject))
+  left_out = subjects_in(progression, none, :gates) + subjects_in(progression, none, :finds)
+  chart.unreachable =
+    left_out.map(subject => SetApart { subject, card: chart.card_of(world, progression, subject) })
   chart
 }
 

@@ -59,10 +59,6 @@ pub spec fn Places.list_their_areas(self, world: World) -> Bool {
     }
 }
 
-pub fn Places.in_wave(self, wave: Int?) -> List<PlaceId> {
-  List.filled_by(@all.size, at => PlaceId(at)).filter(id => @all[id].wave == wave)
-}
-
 pub fn Places.finds_in(self, place: PlaceId) -> List<FindId> {
   claim every find: FindId { result.count_of(find) == Int(@holds(place, find)) }
 

@@ -181,16 +181,19 @@ fn unreachable(cards: [Card], width: Int) -> Section {
 }
 
 pub fn draw(world: World, progression: Progression) -> Text {
+  proved require progression.is_true_of(world)
+
   composed = chart.compose(world, progression)
   placed = composed.lay_out()
   title_width = card.text_width(world.title, title_size) + 2 * margin
-  widest_card = composed.unreachable.map(left_out => left_out.width()).max() else 0
+  left_out = composed.unreachable.map(apart => apart.card)
+  widest_card = left_out.map(each_card => each_card.width()).max() else 0
   width = max(max(min_width, title_width), gutter_width + max(placed.width, widest_card) + margin)
   sections = [
     heading(world, progression),
     legend(),
     rows(composed, placed, progression, width),
-    unreachable(composed.unreachable, width),
+    unreachable(left_out, width),
   ]
   var parts = List<Html>(), height = 0
   for section in sections {
