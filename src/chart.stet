@@ -278,8 +278,21 @@ pub fn compose(world: World, progression: Progression) -> Chart {
   chart
 }
 
+// A card is wholly above those in later layers.
+pub spec fn Chart.is_stacked_by(self, placed: layout.Layout) -> Bool {
+  placed.corners.size == @nodes.size and every at, upper in @nodes {
+    every other, lower in @nodes {
+      if upper.layer < lower.layer {
+        placed.corners[at].y + upper.card.height() < placed.corners[other].y
+      }
+    }
+  }
+}
+
 // The layout's corners are in the order of the nodes, and its routes in the order of the lines.
 pub fn Chart.lay_out(self) -> layout.Layout {
+  claim @is_stacked_by(result)
+
   positions = Map.of_pairs(List.filled_by(@nodes.size, at => (@nodes[at].subject, Size(at))))
   blocks = @nodes.map(node => layout.Block {
     layer: node.layer,

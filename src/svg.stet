@@ -9,6 +9,7 @@ import ./colors
 import ./layout { Layout, Point, Route, Span, Stroke }
 import ./pens
 import ./progression { Progression, Wave }
+import ./rules
 import ./world { World }
 
 const margin = 32
@@ -180,11 +181,24 @@ fn unreachable(cards: [Card], width: Int) -> Section {
   }
 }
 
-pub fn draw(world: World, progression: Progression) -> Text {
-  proved require progression.is_true_of(world)
+// Decides what each card says and where it goes. The proofs end here, and the rest is ink.
+fn plan(world: World, progression: Progression) -> (Chart, Layout) {
+  proved require world.has_distinct_finds(), progression.is_true_of(world)
+  claim rules.hangs_gates_below_keys(world, result.0, result.1)
+  claim rules.shows_finds_once(world, result.0), rules.shows_finds_earliest(world, result.0)
+  claim rules.marks_true_bypasses(world, result.0)
+  claim rules.shows_gates_once(world, result.0)
 
   composed = chart.compose(world, progression)
   placed = composed.lay_out()
+  proof rules.follow_from_analysis(world, progression, composed, placed)
+  (composed, placed)
+}
+
+pub fn draw(world: World, progression: Progression) -> Text {
+  proved require world.has_distinct_finds(), progression.is_true_of(world)
+
+  (composed, placed) = plan(world, progression)
   title_width = card.text_width(world.title, title_size) + 2 * margin
   left_out = composed.unreachable.map(apart => apart.card)
   widest_card = left_out.map(each_card => each_card.width()).max() else 0
