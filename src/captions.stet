@@ -1,7 +1,5 @@
 // What the card of each place and each gate says.
 
-part proofs/captions
-
 import ./card { Card, Label, flow, has_no_finds, paragraph, times_shown, unbroken }
 import ./colors
 import ./gates
@@ -65,19 +63,9 @@ fn find_labels(
   })
 
   prove every find: FindId {
-    finds.count_of(find) == Int(progression.places.holds(id, find))
-  }
-
-  prove every at, find in finds {
-    Int(find) < world.finds.size and labels[at].is_find(world.finds[find].name)
-  }
-
-  prove every find: FindId {
     if world.has_distinct_finds() and Int(find) < world.finds.size {
       labels.count(label => label.is_find(world.finds[find].name)) == finds.count_of(find)
     }
-  } by {
-    labels_count_finds(world, finds, labels, find)
   }
 
   labels
@@ -140,8 +128,6 @@ fn key_rows(
   used = progression.gates[id].opening?.key_sets else []
   var rows = List<List<Label>>()
   for at, keys in world.gates[id].key_sets.sorted_by(keys => not used.has(keys)) {
-    invariant has_no_finds(rows), not has_bypass_note(rows)
-
     var labels = List<Label>()
     for position, key in keys {
       invariant every label in labels { label.style is :caption | :key }

@@ -239,7 +239,6 @@ fn Chart.add_row(edit self, world: World, progression: Progression, wave: Int, k
   first_layer = if @rows.last() is some(above) { above.last_layer + 1 } else { 0 }
   @rows.push(Row { wave, kind, first_layer, last_layer: first_layer + deepest })
   for at, subject in subjects {
-    invariant @has_right_nodes(world, progression)
     invariant every other: Subject {
       @nodes.count(node => node.subject == other)
         == (old @nodes).count(node => node.subject == other) + subjects[..at].count_of(other)

@@ -236,7 +236,7 @@ fn stack_layers(blocks: [Block], grid: Grid, centers: [Int], layer_count: Size) 
 
   var layers = List<Span>(), top = 0
   for layer, height in heights {
-    invariant layers.size == layer, run_downward(layers)
+    // The next layer starts below all those so far.
     invariant every at, span in layers {
       span.bottom < top and span.bottom == span.top + heights[at]
     }

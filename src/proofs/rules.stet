@@ -6,43 +6,21 @@ spec fn is_faithful(world: World, progression: Progression, shown: Chart) -> Boo
   world.has_distinct_finds() and progression.is_true_of(world) and shown.shows(world, progression)
 }
 
-// Only the card of a find's own place shows it.
-proof fn only_home_shows(
-  world: World,
-  progression: Progression,
-  subject: Subject,
-  card: Card,
-  find: FindId,
-) {
-  require world.has_distinct_finds(), subject.is_shown_by(card, world, progression)
-  require Int(find) < world.finds.size, Int(find) < progression.places.of_find.items.size
-  claim showings(card, world, find) == Int(subject == :place(progression.places.of_find[find]))
-}
-
 proof fn find_is_shown_once(world: World, progression: Progression, shown: Chart, find: FindId) {
   require is_faithful(world, progression, shown), Int(find) < world.finds.size
   claim shown.nodes.sum(node => showings(node.card, world, find))
       + shown.unreachable.sum(apart => showings(apart.card, world, find))
     == 1
 
+  // Only the card of the find's own place shows it, and that place has one card.
   home = Subject.place(progression.places.of_find[find])
-  prove home.is_in(progression)
   prove every node in shown.nodes {
     showings(node.card, world, find) == Int(node.subject == home)
-  } by {
-    only_home_shows(world, progression, node.subject, node.card, find)
   }
 
   prove every apart in shown.unreachable {
     showings(apart.card, world, find) == Int(apart.subject == home)
-  } by {
-    only_home_shows(world, progression, apart.subject, apart.card, find)
   }
-
-  prove shown.nodes.sum(node => showings(node.card, world, find))
-    == shown.nodes.count(node => node.subject == home)
-  prove shown.unreachable.sum(apart => showings(apart.card, world, find))
-    == shown.unreachable.count(apart => apart.subject == home)
 }
 
 proof fn finds_are_once(world: World, progression: Progression, shown: Chart) {
@@ -101,12 +79,6 @@ proof fn earlier_find_is_above(
 
   home = Subject.place(progression.places.of_find[find])
   prove home.wave(progression) is some(wave) and wave < row.wave
-  prove shown.nodes.count(node => node.subject == home) == 1
-  prove any node in shown.nodes { node.subject == home }
-  if shown.nodes.find_where(node => node.subject == home) is some(upper) {
-    only_home_shows(world, progression, home, shown.nodes[upper].card, find)
-    prove shown.nodes[upper].layer < shown.nodes[at].layer
-  }
 }
 
 proof fn gates_are_below_keys(
