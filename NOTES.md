@@ -4,6 +4,10 @@
 - **Can a player go back to an area after taking a drop with no way out?** The spec doesn't say.
   The waves assume that she can, as in a game with respawns or fast travel, so a find at the bottom
   of a pit still opens gates above it. Such a pit is marked "no way back", and the command warns.
+- **Does a way back count if its keys lie on different ways into the pit?** Today it does. If two
+  drops lead into a pit with a key on each, and the climb out needs both, the pit says when its way
+  back opens and gets no warning, though a player can take only one drop. Counting only what lies
+  on every way in would be safer, but would also mark pits that a careful player can leave.
 - **How long is a long return?** We count waves and not steps. A return is long if the gate opens
   three or more waves after the area in front of it was reached.
 

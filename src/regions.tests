@@ -30,6 +30,36 @@ test "a way back is no use if its key can't be fetched from the pit" {
   expect way_back_in("{pit}\n{climb}\npath Top <-> Attic") == :opens_in(2)
 }
 
+test "a way back can use an earlier wave's find, even one that isn't on the way there" {
+  expect way_back_in("""
+    start Top
+    area Top: Lamp
+    area Pit: Claw
+    area Cellar: Rope
+    drop Top -> Cellar
+    gate Chute: Top -> Pit needs Lamp
+    gate Climb: Pit -> Top needs Claw + Rope
+    """)
+    == :opens_in(3)
+}
+
+// One player can't take both drops. NOTES.md has this as an open question.
+test "finds on different ways into a pit are counted together" {
+  expect way_back_in("""
+    start Top
+    area Top
+    area Pit
+    area Left: Rope
+    area Right: Hook
+    drop Top -> Left
+    drop Top -> Right
+    drop Left -> Pit
+    drop Right -> Pit
+    gate Climb: Pit -> Top needs Rope + Hook
+    """)
+    == :opens_in(2)
+}
+
 test "a gate can be the only way back" {
   world = read_world(
     "{pit}\npath Top <-> Attic\ngate A: Top <-> Pit needs Claw\ngate B: Top <-> Attic needs Claw"

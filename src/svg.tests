@@ -100,7 +100,9 @@ fn check_room(drawn: Drawing) {
       reach = card.text_width(word.text, 11) / 2
       (x, y) = (word.at.x, word.at.y)
       expect box.bounds.holds(Bounds { left: x - reach, top: y - 11, right: x + reach, bottom: y })
-      expect box.words.count(other => other.at.y == y and (other.at.x - x).abs() <= reach) == 1
+      expect box.words.count(
+        other => (other.at.y - y).abs() < 13 and (other.at.x - x).abs() <= reach
+      ) == 1
     }
 
     // A place is on one stripe or in the panel, and a gate is on no stripe.
@@ -148,6 +150,11 @@ fn check_places(sketch: Sketch, drawn: Drawing) {
 
   waves = sketch.waves()
   abilities = sketch.gates().flat_map(gate => gate.key_sets.flat_map(keys => keys))
+  pills = places.flat_map(box => box.words_of("ability"))
+  if Set.of(abilities).size <= 9 {
+    expect Set.of(pills.map(pill => pill.color)).size == pills.size
+  }
+
   for box in places {
     areas = box.title().split_text(", ").list()
     for find in box.words_of("ability") + box.words_of("treasure") {
