@@ -46,20 +46,39 @@ assume that she can go back to any area that she has reached, as with a respawn.
 
 ## What's proved, and what's tested
 
-These are proved of the analysis, for every world that it finishes with. src/reach.stet defines
-what a player can reach.
+**Proved,** of the cards and where they're placed, for every world that the command reads and
+finishes with. src/rules.stet states these, and src/reach.stet defines what a player can reach.
 
-- Each area and each find is given one box, in the earliest wave that can reach it. That box is
-  counted as unreachable only if no wave can.
-- A gate opens in the first wave in which a player can come up to it with its keys, and every
-  ability used to open it is from an earlier wave.
-- A gate is judged bypassable exactly when both of its sides can be reached with it removed.
+- A gate that opens is wholly below the cards of one of its key sets, and of every find from an
+  earlier wave.
+- Each find is shown exactly once, in the row of the earliest wave that can reach it. It's set apart
+  exactly when no wave can. No two finds have the same name.
+- Each gate has exactly one card, in the row of the first wave in which a player can come up to it
+  with its keys. It's set apart exactly when there's no such wave.
+- A gate is dashed exactly when both of its sides can be reached with it removed. No other gate has
+  a green outline or a green note, which is the one that says "bypassable".
+- Each area belongs to exactly one box, in the earliest wave that can reach it, and each box has one
+  card. That's claimed in src/progression.stet and src/chart.stet.
 
-Reading the world and drawing the picture are only tested. So are merging areas, ways back, long
-returns, the counts and the route that a bypass names. On random worlds, tests compare the finished
-SVG with a slow model, to check that each find is drawn once in its wave, that no gate is above its
-keys, and that the right gates say "bypassable". Others check that boxes don't overlap, and that odd
-names leave the SVG valid. Text widths are estimated, since the viewer chooses the font.
+**Where the proofs stop.** They begin with the world as it was read, and end at `plan` in
+src/svg.stet, before any SVG is written. They know a find by its label and a note by its color, and
+say nothing of a card's other words, such as the names of its areas. They take a card's height from
+the code that measures it.
+
+**Only tested.** On random worlds, and on a fixed set that has every kind of note, tests read the
+finished SVG back and compare it with a slow model. That covers:
+
+- the rules above, as they're drawn
+- which areas share a box, and which box a find is in
+- ways back and their warnings, long returns, and the route that a bypass names
+- each gate's sides and keys, and which boxes each line joins, with which pen
+- the counts in the heading and the margin
+- that boxes stay on the page and clear of each other and of the lines
+
+Reading a world, its mistakes, saving the chart and odd names are tested by examples. Text widths
+are estimated, since the viewer chooses the font, so a name of unusually wide letters can stick out.
+
+**Checked on every run.** Each line runs downward, or else the command stops with no chart.
 
 A world of 1,000 areas takes about 0.1 s, and one of 10,000 about 10 s. A thousand gates in a single
 chain take about 5 s.
