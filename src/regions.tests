@@ -43,8 +43,34 @@ test "a way back can use an earlier wave's find, even one that isn't on the way 
     == :opens_in(3)
 }
 
-// One player can't take both drops. NOTES.md has this as an open question.
-test "finds on different ways into a pit are counted together" {
+test "a way back is no use if its key is at the bottom of a deeper pit" {
+  source = """
+    start Top
+    area Top
+    area Pit
+    area Deep: Claw
+    drop Top -> Pit
+    drop Pit -> Deep
+    gate Climb: Pit -> Top needs Claw
+    """
+
+  expect way_back_in(source) == :too_early
+  expect way_back_in("{source}\ngate Rungs: Deep -> Pit needs Claw") == :opens_in(2)
+}
+
+test "the wave is that of a way back which she can use" {
+  expect way_back_in("""
+    {pit}
+    area Nook: Bomb
+    drop Top -> Attic
+    gate Climb: Pit -> Top needs Rope
+    gate Crack: Pit <-> Nook needs Claw
+    gate Wall: Pit -> Top needs Bomb
+    """)
+    == :opens_in(3)
+}
+
+test "a way back is no use if its keys are on different ways into the pit" {
   expect way_back_in("""
     start Top
     area Top
@@ -57,7 +83,7 @@ test "finds on different ways into a pit are counted together" {
     drop Right -> Pit
     gate Climb: Pit -> Top needs Rope + Hook
     """)
-    == :opens_in(2)
+    == :too_early
 }
 
 test "a gate can be the only way back" {
