@@ -1,3 +1,4 @@
+import ./model { Sketch, random_pits }
 import ./parse { read_world }
 
 const source = """
@@ -54,4 +55,27 @@ test "a gate that never opens says why" {
     world.gate_ids().map(id => lines(gate_card(world, analysis, palette(world, analysis), id)))
   expect cards[0] == ["Window", "A → B", "Key + Wings", "out of reach: Wings"]
   expect cards[1] == ["Chute", "B → A (one way)", "Key", "B is never reached"]
+}
+
+// Compares what each place says of its way back with the model, and returns those notes.
+fn check_ways_back(sketch: Sketch) -> List<Text> {
+  world = read_world(sketch.source())
+  analysis = progression.analyze(world)
+  world.area_ids().map(area => {
+    way_back = analysis.ways_back[analysis.places.of_area[area]] else return ""
+    note = way_back_note(way_back).map(row => row[0].text).join(" ")
+    expect note == sketch.way_back(world.areas[area].name)
+    note
+  })
+}
+
+test "a way back is promised exactly when one player can walk there and back" (seed: u64) {
+  _ = check_ways_back(random_pits(seed))
+}
+
+test "the same goes for a fixed set of worlds, which has every kind of way back" {
+  set_time_limit(120s)
+  notes = List.filled_by(100, seed => check_ways_back(random_pits(u64(seed)))).flat_map(it => it)
+  expect notes.has("no way back") and notes.has("no way back if entered this early")
+  expect notes.has("way back opens in wave 2") and notes.has("way back opens in wave 4")
 }

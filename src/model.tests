@@ -72,6 +72,29 @@ pub fn random_sketch(seed: u64) -> Sketch {
   sketch
 }
 
+// A world of forking drops and locked climbs, where it matters which way a player goes.
+pub fn random_pits(seed: u64) -> Sketch {
+  var rng = random.new(seed)
+  areas = List.filled_by(3 + rng.below(6), at => "A{at}")
+  finds = List.filled_by(areas.size - 1, at => (areas[at + 1], "K{rng.below(areas.size)}"))
+  var links = List<Link>()
+  for at in 1..3 * areas.size {
+    lower = if at < areas.size { at } else { 1 + rng.below(areas.size - 1) }
+    upper = rng.below(lower)
+    is_climb = at >= 2 * areas.size
+    keys = List.filled_by(1 + rng.below(2), _ => finds[rng.below(finds.size)].1)
+    links.push(Link {
+      name: "G{at}",
+      from: areas[if is_climb { lower } else { upper }],
+      to: areas[if is_climb { upper } else { lower }],
+      is_one_way: rng.below(6) > 0,
+      key_sets: if is_climb or rng.below(4) == 0 { [keys] } else { [] },
+    })
+  }
+
+  Sketch { start: areas[0], areas, finds, links }
+}
+
 pub fn Sketch.finds_in(self, area: Str) -> List<Text> {
   @finds.filter(find => find.0 == area).map(find => find.1)
 }
@@ -169,30 +192,44 @@ pub fn Sketch.boxes(self) -> List<List<Text>> { Set.of(@areas.map(area => @box_o
 // Every wave in which something could happen. The last one has every find that can be had.
 pub fn Sketch.all_waves(self) -> List<Int> { List.filled_by(@areas.size + 1, before => before + 1) }
 
+// Where one player is, and the keys that she has picked up, in order of their names.
+data Position { area: Text, keys: List<Text>, has_arrived: Bool }
+
+// Tries every walk, a step at a time, that comes to the area in its own wave and is back at the
+// start by the `last`. The player has the finds of earlier waves, and those that she walks past.
+fn Sketch.can_go_and_return(self, area: Str, wave: Int, last: Int) -> Bool {
+  earlier = @held_in(wave)
+  asked_for = Set.of(@links.flat_map(link => link.key_sets.flat_map(keys => keys)))
+  in_time = @held_in(last).intersection(asked_for)
+  var seen = Set<Position>(), next = 0
+  seen.add(Position { area: @start, keys: [], has_arrived: false })
+  while next < seen.size {
+    position = copy seen.key_at(next)
+    next += 1
+    if position.has_arrived and position.area == @start { return true }
+    has_arrived = position.has_arrived or position.area == area
+    keys = Set.of(position.keys + @finds_in(position.area)).intersection(in_time)
+    held = if has_arrived { keys.union(earlier) } else { earlier }
+    sorted = keys.keys().sorted()
+    for link in @links {
+      if not link.entrances().has(position.area) or not link.is_open(held) { continue }
+      beyond = if link.from == position.area { link.to } else { link.from }
+      seen.add(Position { area: beyond, keys: sorted, has_arrived })
+    }
+  }
+
+  false
+}
+
 // What the chart should say of the way back from an area, which is nothing if it's open.
 pub fn Sketch.way_back(self, area: Str) -> Text {
   wave = @waves().get(area) else return ""
-  opens = @all_waves()
-      .first_where(later => later >= wave and @walk(area, @held_in(later)).has(@start))
-    else return "no way back"
-  if opens == wave { return "" }
-
-  // She brings what's on her way in, and then picks up all that she can get to.
-  held = @held_in(wave)
-  var carried = copy held
-  for passed in @walk(@start, held) {
-    if @walk(passed, held).has(area) { carried.extend(@finds_in(passed)) }
-  }
-
-  for _ in @areas {
-    for found in @walk(area, carried) { carried.extend(@finds_in(found)) }
-  }
-
-  if @walk(area, carried).has(@start) {
-    "way back opens in wave {opens}"
-  } else {
-    "no way back if entered this early"
-  }
+  last = @areas.size + 1
+  if @walk(area, @held_in(wave)).has(@start) { return "" }
+  if not @walk(area, @held_in(last)).has(@start) { return "no way back" }
+  opens = @all_waves().first_where(later => later > wave and @can_go_and_return(area, wave, later))
+    else return "no way back if entered this early"
+  "way back opens in wave {opens}"
 }
 
 // The sides from which the gate can be passed.
