@@ -4,10 +4,6 @@
 - **Can a player go back to an area after taking a drop with no way out?** The spec doesn't say.
   The waves assume that she can, as in a game with respawns or fast travel, so a find at the bottom
   of a pit still opens gates above it. Such a pit is marked "no way back", and the command warns.
-- **Does a way back count if its keys lie on different ways into the pit?** Today it does. If two
-  drops lead into a pit with a key on each, and the climb out needs both, the pit says when its way
-  back opens and gets no warning, though a player can take only one drop. Counting only what lies
-  on every way in would be safer, but would also mark pits that a careful player can leave.
 - **How long is a long return?** We count waves and not steps. A return is long if the gate opens
   three or more waves after the area in front of it was reached.
 
@@ -17,7 +13,8 @@
 3. A gate is labeled bypassable only if its far side can be reached with that gate removed.
 4. Nothing that I listed goes missing, and only what can't be reached is set apart as unreachable.
 5. Areas share a box only if a player can walk from each of them to the others.
-6. The chart can be read: boxes don't overlap, and no name can break the picture.
+6. A way back is promised only if one player can walk it.
+7. The chart can be read: boxes don't overlap, and no name can break the picture.
 
 ## Other rules
 - A two-way gate's far side is the one that's reached later, and a one-way gate's is where it leads.
@@ -28,9 +25,11 @@
 - A gate hangs beneath every key set that's complete when it opens, and not only the first.
 - A gate that leads nowhere new is never a long return.
 - A find that several areas list is one find. If it's out of reach, it's drawn in the first of them.
-- A way back counts only if its keys come from earlier waves, lie on the way there, or can be
-  fetched from there. If not, the box says "no way back if entered this early".
-- Each box with no way back gets a warning on standard error. The exit code is still 0.
+- A way back counts if one walk from the start to the box and back, with no respawn, passes all the
+  keys that it needs, apart from those of earlier waves. Its wave is the first that allows such a
+  walk. If there's none, the box says "no way back if entered this early".
+- If 1,000 such walks have failed and more are left to try, the box says "may have no way back".
+- Each red box gets a warning on standard error. The exit code is still 0.
 - Only drops between two boxes of the same wave are drawn.
 - These are mistakes: a gate that needs something no area holds, an area that's unknown or listed
   twice, a passage from an area to itself, and a missing or second start. Gates may share a name.

@@ -13,8 +13,8 @@ pub type Palette = SideTable<FindId, Text?>
 
 // Colors are dealt in the order that abilities are found, so that neighbors in the chart differ.
 pub fn palette(world: World, progression: Progression) -> Palette {
-  abilities = Set.of(world.gates.flat_map(gate => gate.key_sets.flat_map(keys => keys)))
-  in_order = abilities.keys()
+  in_order = world.abilities()
+    .keys()
     .sorted_by(find => progression.exploration.pickups[find]?.wave else Int.max_value())
   var dealt = Palette.filled(world.finds, none)
   for number, find in in_order { dealt[find] = colors.ability(number) }
@@ -32,6 +32,7 @@ fn way_back_note(way_back: WayBack) -> List<List<Label>> {
     :open => []
     :opens_in(wave) => paragraph(:note, "way back opens in wave {wave}", colors.muted)
     :too_early => paragraph(:note, "no way back if entered this early", colors.danger)
+    :undecided => paragraph(:note, "may have no way back", colors.danger)
     :missing => paragraph(:note, "no way back", colors.danger)
   }
 }

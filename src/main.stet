@@ -53,7 +53,8 @@ fn warn_of_traps(world: World, analysis: Progression) {
         and analysis.ways_back[id] is some(way_back)
         and way_back.is_trap() {
       names = system.unquoted_line(place.areas.map(area => world.areas[area].name).join(", "))
-      Log.line("keys-and-gates: warning: entering {names} in wave {wave} leaves no way back")
+      leaves = system.unquoted_line(if way_back is :undecided { "may leave" } else { "leaves" })
+      Log.line("keys-and-gates: warning: entering {names} in wave {wave} {leaves} no way back")
     }
   }
 }

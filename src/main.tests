@@ -45,6 +45,30 @@ test "there's a warning for each of the model's traps, and no other" (seed: u64)
   })
 }
 
+// At each fork a player can have one of two keys, and the climb needs both keys of some fork.
+fn forks(count: Int) -> Text {
+  var source = "start A0\narea A0\n"
+  for at in 1..=count {
+    source.add("area A{at}\narea L{at}: X{at}\narea R{at}: Y{at}\n")
+    for side in ["L{at}", "R{at}"] {
+      source.add("drop A{at - 1} -> {side}\ndrop {side} -> A{at}\n")
+    }
+  }
+
+  pairs = List.filled_by(count, at => "X{at + 1} + Y{at + 1}")
+  "{source}gate Climb: A{count} -> A0 needs {pairs.join(" | ")}\n"
+}
+
+test "a pit with too many routes to try gets a warning that says it may be a trap" with scenarios {
+  set_time_limit(120s)
+  with_tool(() => {
+    expect run_command("", input: forks(3)).stderr.contains("A3 in wave 1 leaves no way back")
+    many = run_command("", input: forks(10))
+    expect many.stderr.contains("A10 in wave 1 may leave no way back")
+    expect many.stdout.contains(">may have no way back<") and not many.stdout.contains("back opens")
+  })
+}
+
 test "a mistake in the world exits with 1, and leaves the old chart" with scenarios {
   with_tool(() => {
     expect run_command("-o old.svg", input: "start A\narea A\npath A <-> B")

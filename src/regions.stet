@@ -2,6 +2,7 @@
 // Regions merge as gates open. The one that has the start is the main region.
 
 import graph
+import ./escape { Pit }
 import ./explore { Exploration }
 import ./world { AreaId, GateId, World }
 
@@ -11,11 +12,12 @@ pub type Regions { labels_by_wave: List<List<u32>> }
 // How a player gets back to the start from an area that she has just reached for the first time.
 pub type WayBack =
   | open
-  | opens_in(Int)  // She can find what opens it from there.
-  | too_early      // It opens later, but with a find that she can't get to from there.
+  | opens_in(Int)  // One trip there and back can pick up all that opens it.
+  | too_early      // It opens later, but no such trip can.
+  | undecided      // There were too many trips to try.
   | missing
 
-pub fn WayBack.is_trap(self) -> Bool { self is :too_early | :missing }
+pub fn WayBack.is_trap(self) -> Bool { self is :too_early | :undecided | :missing }
 
 fn open_exits(
   world: World,
@@ -59,20 +61,6 @@ pub fn Regions.are_joined(self, first: AreaId, second: AreaId, wave: Int) -> Boo
   labels[Int(first)] == labels[Int(second)]
 }
 
-// Whether a player who comes to the area in this wave can get back to the start. She brings the
-// finds of earlier waves and all that lies on her way there, and explores on from it.
-fn can_escape(world: World, exploration: Exploration, area: AreaId, wave: Int) -> Bool {
-  is_on_the_way = leading_to(open_exits(world, exploration, wave), area)
-  var restarted = World { ..world, start: area }
-  for other in exploration.order {
-    if exploration.has_reached_by(other, if is_on_the_way[Int(other)] { wave } else { wave - 1 }) {
-      restarted.areas[area].finds.extend(world.areas[other].finds)
-    }
-  }
-
-  explore.explore(restarted).has_reached(world.start)
-}
-
 // `wave` is the one that first reaches the area.
 pub fn Regions.way_back(
   self,
@@ -81,13 +69,29 @@ pub fn Regions.way_back(
   area: AreaId,
   wave: Int,
 ) -> WayBack {
-  for later in wave..=@labels_by_wave.size {
-    if not @are_joined(area, world.start, later) { continue }
-    if later == wave { return :open }
-    return if can_escape(world, exploration, area, wave) { :opens_in(later) } else { :too_early }
+  last = @labels_by_wave.size
+  if @are_joined(area, world.start, wave) { return :open }
+  if not @are_joined(area, world.start, last) { return :missing }
+  pit = Pit {
+    area,
+    wave,
+    is_home: SideTable.filled_by(world.area_ids(), other => @are_joined(other, world.start, wave)),
+    entrances: open_exits(world, exploration, wave).reversed(),
   }
 
-  :missing
+  match pit.escape(world, exploration, last) {
+    :trapped => return :too_early
+    :undecided => return :undecided
+    :escapes => {}
+  }
+
+  for later in wave + 1..last {
+    if @are_joined(area, world.start, later) and pit.escape(world, exploration, later) is :escapes {
+      return :opens_in(later)
+    }
+  }
+
+  :opens_in(last)
 }
 
 // Returns the side of a gate that has no other route to the start, even with every find in hand.

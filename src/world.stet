@@ -42,6 +42,11 @@ pub fn World.area_ids(self) -> List<AreaId> { List.filled_by(@areas.size, at => 
 pub fn World.find_ids(self) -> List<FindId> { List.filled_by(@finds.size, at => FindId(at)) }
 pub fn World.gate_ids(self) -> List<GateId> { List.filled_by(@gates.size, at => GateId(at)) }
 
+// The finds that some gate asks for.
+pub fn World.abilities(self) -> Set<FindId> {
+  Set.of(@gates.flat_map(gate => gate.key_sets.flat_map(keys => keys)))
+}
+
 pub fn World.add_drop(edit self, from: AreaId, to: AreaId) { @areas[from].exits.push(Exit { to }) }
 
 pub fn World.add_path(edit self, first: AreaId, second: AreaId) {
