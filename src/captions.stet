@@ -1,12 +1,12 @@
 // What the card of each place and each gate says.
 
-import ./card { Card, Label, flow, has_no_finds, paragraph, times_shown, unbroken }
+import ./card { Card, Label, flow, has_no_finds, isolated, paragraph, times_shown, unbroken }
 import ./colors
 import ./gates
 import ./places { PlaceId }
 import ./progression { Progression }
 import ./regions { WayBack }
-import ./world { FindId, GateId, World }
+import ./world { AreaId, FindId, GateId, World }
 
 // The color of each ability. A find that no gate asks for has none.
 pub type Palette = SideTable<FindId, Text?>
@@ -24,6 +24,8 @@ pub fn palette(world: World, progression: Progression) -> Palette {
 pub fn key_color(palette: Palette, key: FindId) -> Text {
   palette[key] else panic("each key has a color")
 }
+
+fn area_name(world: World, area: AreaId) -> Text { isolated(world.areas[area].name) }
 
 fn way_back_note(way_back: WayBack) -> List<List<Label>> {
   claim has_no_finds(result)
@@ -91,10 +93,10 @@ pub spec fn shows_finds_of(
 pub fn place_card(world: World, progression: Progression, palette: Palette, id: PlaceId) -> Card {
   claim shows_finds_of(result, world, progression, id)
 
-  names = progression.places.all[id].areas.map(area => world.areas[area].name)
+  names = progression.places.all[id].areas.map(area => area_name(world, area))
   var rows = List<List<Label>>(), outline: Text = colors.outline
   if progression.places.of_area[world.start] == id {
-    rows.append(paragraph(:note, "START: {world.areas[world.start].name}", colors.bright))
+    rows.append(paragraph(:note, "START: {area_name(world, world.start)}", colors.bright))
     outline = colors.bright
   }
 
@@ -155,9 +157,9 @@ fn bypass_note(world: World, progression: Progression, id: GateId) -> List<List<
   facts = progression.gates[id]
   arrival = facts.bypass else return []
   route = if arrival.gate is some(other) {
-    " via {world.gates[other].name}"
+    " via {isolated(world.gates[other].name)}"
   } else if arrival.from is some(area) {
-    " from {world.areas[area].name}"
+    " from {area_name(world, area)}"
   } else {
     ""
   }
@@ -165,7 +167,7 @@ fn bypass_note(world: World, progression: Progression, id: GateId) -> List<List<
   note = paragraph(:note, "bypassable{route}", colors.bypass)
   area = facts.only_way_back_from else return note
   note
-    + unbroken(:caption, ["but the only way back", "from {world.areas[area].name}"], colors.muted)
+    + unbroken(:caption, ["but the only way back", "from {area_name(world, area)}"], colors.muted)
 }
 
 // Says why a gate never opens.
@@ -175,14 +177,14 @@ fn sealed_note(world: World, progression: Progression, id: GateId) -> List<List<
   if progression.gates[id].opening is not none { return [] }
   (near, _) = gates.sides(progression.exploration, world.gates[id])
   if not progression.exploration.has_reached(near) {
-    return paragraph(:note, "{world.areas[near].name} is never reached", colors.danger)
+    return paragraph(:note, "{area_name(world, near)} is never reached", colors.danger)
   }
 
   keys = Set.of(world.gates[id].key_sets.flat_map(key_set => key_set))
   missing = keys.keys().filter(key => progression.exploration.pickups[key] is none)
   paragraph(
     :note,
-    "out of reach: {missing.map(key => world.finds[key].name).join(", ")}",
+    "out of reach: {missing.map(key => isolated(world.finds[key].name)).join(", ")}",
     colors.danger,
   )
 }
@@ -206,7 +208,7 @@ pub fn gate_card(world: World, progression: Progression, palette: Palette, id: G
 
   gate = world.gates[id]
   (near, far) = gates.sides(progression.exploration, gate)
-  var ends: List<Text> = [world.areas[near].name, "→ {world.areas[far].name}"]
+  var ends: List<Text> = [area_name(world, near), "→ {area_name(world, far)}"]
   if gate.is_one_way { ends.push("(one way)") }
   is_bypassable = progression.gates[id].bypass is not none
   var rows = paragraph(:heading, gate.name, colors.bright)

@@ -77,6 +77,22 @@ fn wrap_width(total_width: Int, row_height: Int) -> Int {
   max(row_width, (total_width * row_height * 2).isqrt())
 }
 
+fn is_right_to_left(char: Char) -> Bool {
+  char is '\u{590}'..='\u{8ff}' | '\u{200f}' | '\u{fb1d}'..='\u{fdff}' | '\u{fe70}'..='\u{fefe}'
+    or char is '\u{10800}'..='\u{10fff}' | '\u{1e800}'..='\u{1efff}'
+}
+
+// A name that can share a label with other words. A viewer would let a right-to-left name reorder
+// them, so it's put between isolating marks, and any such controls of its own are left out.
+pub fn isolated(name: Str) -> Text {
+  var kept = ""
+  for char in name.chars {
+    if char is not '\u{202a}'..='\u{202e}' | '\u{2066}'..='\u{2069}' { kept.push_char(char) }
+  }
+
+  if kept.chars.any(is_right_to_left) { "\u{2068}{kept}\u{2069}" } else { kept }
+}
+
 // Breaks text into rows at its spaces.
 pub fn paragraph(style: Style, text: Str, color: Str) -> List<List<Label>> {
   claim are_all(result, style, color)
