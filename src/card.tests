@@ -31,3 +31,8 @@ test "a control character gets room for the mark that's drawn in its place" {
   char = each("\u{0}", "\u{1b}", "\u{7f}", "\u{9f}", "\u{fffd}", "\u{fffe}", "\u{ffff}")
   expect text_width(char.repeat(30), 10) >= 300
 }
+
+test "a wide letter gets at least the room that it takes in bold Arial" {
+  (letter, hundredths) = each(("Ж", 91), ("Æ", 100), ("O", 78))
+  expect text_width(letter, 100) >= hundredths
+}
