@@ -10,14 +10,19 @@ import sys
 import unicodedata
 from pathlib import Path
 
-if not shutil.which("chromium"):
-    Path(os.environ["SKIP_FILE"]).write_text("Chromium isn't installed")
+# The chart is measured for Helvetica or Arial, and Liberation Sans has the same widths.
+has_tools = shutil.which("chromium") and shutil.which("fc-match")
+if not has_tools or not re.search("Helvetica|Arial|Liberation Sans", subprocess.getoutput("fc-match Helvetica")):
+    Path(os.environ["SKIP_FILE"]).write_text("this needs Chromium, and a font with Helvetica's widths")
     sys.exit(0)
 
 MEASURE = """
+const edges = element => (box => [box.left, box.right])(element.getBoundingClientRect());
 const texts = [...document.querySelectorAll("text")].map(text => ({
   style: text.getAttribute("class"),
   words: text.textContent,
+  edges: edges(text),
+  room: edges(text.hasAttribute("class") ? text.parentNode.firstElementChild : text.ownerSVGElement),
   xs: text.textContent.split("").map((_, at) => text.getExtentOfChar(at).x),
 }));
 document.body.textContent = JSON.stringify(texts);
@@ -25,7 +30,7 @@ document.body.textContent = JSON.stringify(texts);
 
 
 def view(source):
-    """Returns each text in the world's chart, with the left edge of each of its letters."""
+    """Returns each text in the world's chart, with its edges, those of its box or page, and each letter's x."""
     chart = subprocess.run([os.environ["PROGRAM"]], input=source, capture_output=True, encoding="utf-8", check=True)
     Path("page.html").write_text(f"<meta charset=utf-8><body>{chart.stdout}<script>{MEASURE}</script>", "utf-8")
     options = ["--headless", "--no-sandbox", "--disable-background-networking", "--user-data-dir=profile"]
@@ -61,5 +66,20 @@ def test_no_name_reorders_the_words_around_it():
         assert all(max(left) <= min(right) for left, right in zip(spans, spans[1:])), ascii(text["words"])
 
 
+def test_every_letter_has_room():
+    # These are Latin, Greek, Cyrillic, and common punctuation. A long run shows a small error.
+    codes = [*range(0x21, 0x7F), *range(0xA1, 0x180), *range(0x386, 0x3CF), *range(0x401, 0x460)]
+    letters = [chr(code) for code in codes if chr(code) not in ":,+|" and chr(code).isprintable()]
+    names = [letter * 200 for letter in [*letters, *"–—‘’“”…•‰€№™←→↔"]]
+    lines = [f"world {'Ж' * 60}", "start Hub", "area Hub: Key", "area Far"]
+    lines += [f"gate {name}: Hub -> Far needs Key" for name in names]
+    lines += [f"area {name}{number}" for number, name in enumerate(names)]
+    texts = view("\n".join(lines)) + view(f"{lines[0]}\nstart A\narea A")
+    assert sum(text["style"] == "heading" for text in texts) == len(names)
+    cramped = [text for text in texts if not text["room"][0] <= text["edges"][0] <= text["edges"][1] <= text["room"][1]]
+    assert not cramped, f"these stick out: {''.join(sorted({text['words'][0] for text in cramped}))}"
+
+
+test_every_letter_has_room()
 test_no_name_reorders_the_words_around_it()
 test_arrow_between_hebrew_names()
