@@ -44,19 +44,28 @@ pub spec fn are_all(rows: [List<Label>], style: Style, color: Str) -> Bool {
   }
 }
 
-// In hundredths of the font's size. The viewer picks the font, so these are a little wider than
-// bold Helvetica's.
+const wide_letters = "¼½¾ÆæĲŒœŴǼǽΈΉΌΎΏΜΦΨΩωώЂЉЊЋЖМФШЩЪЫЮфшщыюљњ"
+
+// In hundredths of the font's size. The viewer picks the font, so these are at least as wide as
+// Helvetica's, bold or not.
 fn char_width(char: Char) -> Int {
   match char {
-    ' ' | 'i' | 'j' | 'l' | 'I' | '.' | ',' | '\'' => 29
-    'f' | 't' | 'r' | '-' | '(' | ')' => 38
-    'm' | 'w' | 'M' | 'W' | '@' | '%' | '→' | '—' => 95
+    ' ' | 'i' | 'j' | 'l' | 'I' | '.' | ',' | '\'' | '‘' | '’' => 29
+    'f' | 't' | 'r' | '-' | '(' | ')' => 39
+    'b' | 'd' | 'g' | 'h' | 'n' | 'o' | 'p' | 'q' | 'u' | '?' => 62
+    'G' | 'O' | 'Q' => 78
+    'm' | 'w' | 'M' | 'W' | '%' => 95
+    '@' | '→' => 102
     'A'..='Z' | '&' => 74
     '!'..='~' => 59
 
     // These take no room in a terminal, or little, but a picture shows a wide mark for each.
     '\u{0}'..='\u{1f}' | '\u{7f}'..='\u{9f}' | '\u{fffd}'..='\u{ffff}' => 125
-    else => [0, 74, 125][unicode.char_width(char).clamp(0, 2)]
+    _ if unicode.char_width(char) == 0 => 0
+
+    // These are the alphabets from Latin to Arabic. Any other script or symbol may be wide.
+    '\u{a0}'..='\u{6ff}' => if wide_letters.chars.has(char) { 110 } else { 78 }
+    else => 125
   }
 }
 
