@@ -93,6 +93,13 @@ test "a bad command line or file exits with 2" with scenarios {
   })
 }
 
+test "a world that's piped in isn't replaced by its chart" with scenarios {
+  with_tool(() => {
+    expect run_command("--out tiny", input: tiny).exit_code == 2
+    expect read_file("tiny") == tiny
+  })
+}
+
 test "whatever fails, the saved chart is the old one or the new one" with scenarios {
   with_tool(() => check_all_or_nothing("tiny --out old.svg"))
 }
