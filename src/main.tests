@@ -1,4 +1,4 @@
-import server/scenarios { CommandResult, check_all_or_nothing, read_file, run_command }
+import server/scenarios { CommandResult, check_all_or_nothing, read_file, run_command, write_file }
 import ./model { random_sketch }
 
 const tiny = "world Tiny\nstart A\narea A: Key\narea B\ngate Door: A <-> B needs Key\n"
@@ -97,6 +97,28 @@ test "a world that's piped in isn't replaced by its chart" with scenarios {
   with_tool(() => {
     expect run_command("--out tiny", input: tiny).exit_code == 2
     expect read_file("tiny") == tiny
+  })
+}
+
+test "no command line loses a world, wherever the input comes from" (seed: u64) with scenarios {
+  mine = random_sketch(seed).source()
+  with_tool(() => {
+    write_file("mine", mine)
+    for operand in ["", "mine", "./mine", "tiny"] {
+      for input in [mine, "{mine}area Added On The Way", tiny] {
+        expect run_command("{operand} --out mine", input: input).exit_code == 2
+        expect read_file("mine") == mine
+      }
+    }
+  })
+}
+
+test "a file that isn't a world is replaced" with scenarios {
+  with_tool(() => {
+    for out in ["old.svg", "old.svg", "binary"] {
+      expect run_command("tiny --out {out}") == CommandResult {}
+      expect read_file(out) == run_command("tiny").stdout
+    }
   })
 }
 
