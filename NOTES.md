@@ -34,5 +34,5 @@
 - These are mistakes: a gate that needs something no area holds, an area that's unknown or listed
   twice, a passage from an area to itself, and a missing or second start. Gates may share a name.
 - A `#` starts a comment at the start of a line or as a word by itself, so "Room #3" is a name.
-- `--out` replaces its file whole or not at all, and refuses the world's own file, even through
-  a link or `< FILE`.
+- `--out` replaces its file whole or not at all. It refuses a file that holds a valid world, or that
+  it can't read.

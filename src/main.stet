@@ -17,23 +17,17 @@ data Options {
 
 Options is cli.Cli { world as "WORLD", out as "-o --out FILE" }
 
-// `redirected` is the file that standard input comes from, as with `< FILE`.
-fn read_source(options: Options, redirected: io.File?) -> Text {
-  bytes = if redirected is some(file) {
-    file.read_all()
-  } else {
-    io.reader_or_stdin(options.world?.path()).read_all()
-  }
-
+fn read_source(options: Options) -> Text {
+  bytes = io.reader_or_stdin(options.world?.path()).read_all()
   bytes.into_text() else fail parse.Mistake { line: none, message: "the world isn't UTF-8 text" }
 }
 
-fn would_overwrite_world(options: Options, redirected: io.File?) -> Bool {
-  output = options.out else return false
-  if options.world is some(input) { return io.is_same_file(input.path(), output.path()) }
-  redirected is some(file)
-    and io.stat(output.path()) is some(saved)
-    and saved.is_same_file(file.stat())
+// This goes by what's in the file, since a pipe doesn't say which file it comes from.
+fn holds_a_world(file: Path) -> Bool {
+  if io.stat(file)?.kind != :file { return false }
+  text = io.read(file).into_text() else return false
+  _ = parse.read_world(text) catch _ { return false }
+  true
 }
 
 fn report_mistake(mistake: parse.Mistake) -> u8 {
@@ -60,12 +54,11 @@ fn warn_of_traps(world: World, analysis: Progression) {
 }
 
 fn run(options: Options) -> u8 {
-  redirected = if options.world is none { io.open_stdin() } else { none }
-  if would_overwrite_world(options, redirected) {
-    return cli.report(cli.invalid("keys-and-gates", "--out is the world's own file"))
+  if options.out is some(out) and holds_a_world(out.path()) {
+    return cli.report(cli.invalid("keys-and-gates", "--out would replace a world with a chart"))
   }
 
-  world = parse.read_world(read_source(options, redirected))
+  world = parse.read_world(read_source(options))
   analysis = progression.analyze(world)
   warn_of_traps(world, analysis)
   picture = svg.draw(world, analysis)

@@ -19,7 +19,7 @@ def test_the_world_is_never_overwritten():
     for operands in [["world"], []]:
         for out in ["world", "soft", "hard"]:
             result = run(*operands, "--out", out)
-            assert result.returncode == 2 and "the world's own file" in result.stderr, result
+            assert result.returncode == 2 and "would replace a world" in result.stderr, result
             assert Path(out).read_text() == SOURCE
 
 
