@@ -78,6 +78,11 @@ test "a mistake is reported with its line" {
   expect complaint("gate G: A <-> B needs Key | Kye") == `no area holds "Kye"`
 }
 
+test "an area that no gate could name is refused where it's listed" {
+  expect complaint(each("area Basic needs", "area needs work"))
+    == `an area's name can't have the word "needs", but "Needs" will do`
+}
+
 expect read_world(each("", "area A")) fails Mistake { line: none, .. }
 
 test "no text makes the reader panic" (lines: List<(Keyword, Text)>) {
