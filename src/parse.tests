@@ -83,6 +83,34 @@ test "an area that no gate could name is refused where it's listed" {
     == `an area's name can't have the word "needs", but "Needs" will do`
 }
 
+const awkward_words: List<Text> = ["x", "needs", "Needs", "gate", "<", "-", ">", "#1", "<-"]
+
+test "a name that can be listed means the same in every line that uses it" {
+  (first, second) = (each(awkward_words), each([""] + awkward_words))
+  name = "{first} {second}".trim()
+  listed = "area {name}: {name}\narea Other\nstart {name}\n"
+  _ = read_world(listed) catch mistake {
+    expect mistake.line == 1 and name.words().has("needs")
+    return
+  }
+
+  world = read_world("""
+    {listed}
+    path {name} <-> Other
+    drop Other -> {name}
+    gate {name}: {name} <-> Other needs {name} | {name} + {name}
+    gate {name}: Other -> {name} needs {name}
+    """)
+
+  (named, other) = (AreaId(0), AreaId(1))
+  key_sets: List<List<FindId>> = [[FindId(0)]]
+  expect world.start == named and world.areas.map(area => area.exits.size) == [2, 4]
+  expect world.gates == [
+    Gate { name, from: named, to: other, is_one_way: false, key_sets },
+    Gate { name, from: other, to: named, is_one_way: true, key_sets },
+  ]
+}
+
 expect read_world(each("", "area A")) fails Mistake { line: none, .. }
 
 test "no text makes the reader panic" (lines: List<(Keyword, Text)>) {
