@@ -26,7 +26,8 @@ for a mistake in the world, and with 2 for a bad option or a file that it can't 
 
 A gate is one way with `->`, and two ways with `<->`. `+` means "and" and `|` means "or", so Door
 opens with both Lamp and Claw, or with Bomb alone. Lines may come in any order. Names may have
-spaces, and their case doesn't matter. They can't contain `:`, `,`, `+`, `|`, `->` or " needs ".
+spaces, and their case doesn't matter. They can't contain `:`, `,`, `+`, `|`, `->` or " needs ", and an
+area's can't begin or end with the word "needs". A `#` after a line needs a space on each side.
 
 ## Reading the chart
 

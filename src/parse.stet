@@ -76,6 +76,12 @@ fn Reader.declare_area(edit self, line: Line) {
 
   (written, listed) = line.rest.cut(':')
   var area = Area { name: line.name(written) }
+
+  // In a gate's line, that word is where the areas end.
+  if area.name.words().has("needs") {
+    fail line.mistake(`an area's name can't have the word "needs", but "Needs" will do`)
+  }
+
   key = unicode.name_key(area.name)
   if @area_ids.has(key) {
     fail line.mistake("the area \"{area.name}\" is listed twice")
