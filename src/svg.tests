@@ -457,3 +457,17 @@ test "a fixed set of worlds, which has every kind of note, matches the model" {
 
   expect notes.filter(note => not said.contains(note)) == []
 }
+
+test "large counts are all written with commas" {
+  set_time_limit(120s)
+  var source = "start Hub\narea Hub: Key\narea Vault: Crown\n"
+  for at in 0..1000 {
+    source.add("area A{at}\npath Hub <-> A{at}\ngate Side: Hub <-> A{at} needs Key\n")
+    source.add("gate Safe: A{at} <-> Vault needs Crown\n")
+  }
+
+  picture = picture_of(source)
+  expect picture.contains(">1,001 of 1,001 areas freely connected<")
+  expect picture.contains(">1,000 seen but still shut<")
+  expect picture.contains(" 1,000 of 2,000 gates bypassable<")
+}
