@@ -41,7 +41,7 @@ fn heading(world: World, progression: Progression) -> Section {
     count(world.areas.size, "area"),
     count(progression.waves.size, "wave"),
     "up to {count(most_goals, "goal")} open at once",
-    "{bypassable} of {count(world.gates.size, "gate")} bypassable",
+    "{bypassable.with_commas()} of {count(world.gates.size, "gate")} bypassable",
   ].join(" · ")
 
   title = bold_text(margin, 56, title_size, colors.bright, world.title)
@@ -78,7 +78,7 @@ fn finds_gutter(number: Int, wave: Wave, top: Int) -> Html {
       top + 76,
       11,
       colors.muted,
-      "{wave.connected_areas} of {count(wave.reached_areas, "area")} freely connected",
+      "{wave.connected_areas.with_commas()} of {count(wave.reached_areas, "area")} freely connected",
     ),
   ]
 
@@ -100,7 +100,8 @@ fn gates_gutter(wave: Wave, top: Int) -> Html {
     wave.opened_gates.with_noun("gate opens", "gates open"),
   )
   if wave.waiting_gates == 0 { return opened }
-  "{opened}{text(margin, top + 62, 11, colors.muted, "{wave.waiting_gates} seen but still shut")}\n"
+  waiting = "{wave.waiting_gates.with_commas()} seen but still shut"
+  "{opened}{text(margin, top + 62, 11, colors.muted, waiting)}\n"
 }
 
 // A row's band takes half of the gap above it and half of the gap below.
