@@ -86,6 +86,17 @@ test "a way back is no use if its keys are on different ways into the pit" {
     == :too_early
 }
 
+test "ledges that can be skipped don't count as routes to try" {
+  var source = "{pit}\ndrop Top -> Attic\narea L0\ndrop Pit -> L0\n"
+  for at in 1..=20 {
+    source.add("area L{at}: K{at}\ndrop L{at - 1} -> L{at}\ndrop Pit -> L{at}\n")
+  }
+
+  climb = "gate Climb: L20 -> Top needs {List.filled_by(20, at => "K{at + 1}").join(" + ")}"
+  expect way_back_in("{source}{climb}") == :opens_in(2)
+  expect way_back_in("{source}{climb} + Rope") == :too_early
+}
+
 test "a gate can be the only way back" {
   world = read_world(
     "{pit}\npath Top <-> Attic\ngate A: Top <-> Pit needs Claw\ngate B: Top <-> Attic needs Claw"
