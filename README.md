@@ -26,8 +26,8 @@ for a mistake in the world, and with 2 for a bad option or a file that it can't 
 
 A gate is one way with `->`, and two ways with `<->`. `+` means "and" and `|` means "or", so Door
 opens with both Lamp and Claw, or with Bomb alone. Lines may come in any order. Names may have
-spaces, and their case doesn't matter. They can't contain `:`, `,`, `+`, `|`, `->` or " needs ", and an
-area's can't begin or end with the word "needs". A `#` after a line needs a space on each side.
+spaces, and their case doesn't matter. They can't contain `:`, `,`, `+`, `|`, `->` or " needs ", and
+an area's name can't begin or end with the word "needs".
 
 ## Reading the chart
 
@@ -36,9 +36,9 @@ assume that she can go back to any area that she has reached, as with a respawn.
 
 - **Rounded boxes** are a wave's new areas, merged where they're freely connected with no gate
   between them. Colored finds are abilities. A box that's cut off by a drop says when its way back
-  opens, or is red if there's none.
-- **Gates** hang beneath the abilities that open them. A gray key isn't used, since it comes later
-  or not at all. A gate with no line below it leads nowhere new.
+  opens, or is red if there's none that one player can walk without a respawn.
+- **Gates** hang beneath the abilities that open them. A gray key isn't used, since its key set is
+  complete too late, or the gate never opens. A gate with no line below it leads nowhere new.
 - **Dashed gates** are bypassable: both sides can still be reached if that one gate is walled up.
 - **Amber lines** are long returns, to a gate that opens three or more waves after it was seen.
 - **The left margin** counts each wave's goals, which are its finds, and the areas that are by then
@@ -48,7 +48,8 @@ assume that she can go back to any area that she has reached, as with a respawn.
 ## What's proved, and what's tested
 
 **Proved,** of the cards and where they're placed, for every world that the command reads and
-finishes with. src/rules.stet states these, and src/reach.stet defines what a player can reach.
+finishes with. src/rules.stet states these, and src/reach.stet defines what a player can reach,
+with respawns allowed.
 
 - A gate that opens is wholly below the cards of one of its key sets, and of every find from an
   earlier wave.
@@ -64,22 +65,27 @@ finishes with. src/rules.stet states these, and src/reach.stet defines what a pl
 **Where the proofs stop.** They begin with the world as it was read, and end at `plan` in
 src/svg.stet, before any SVG is written. They know a find by its label and a note by its color, and
 say nothing of a card's other words, such as the names of its areas. They take a card's height from
-the code that measures it.
+the code that measures it, and take it on trust that the reader gave each area the exits that its
+gates, paths and drops describe.
 
 **Only tested.** On random worlds, and on a fixed set that has every kind of note, tests read the
 finished SVG back and compare it with a slow model. That covers:
 
 - the rules above, as they're drawn
 - which areas share a box, and which box a find is in
-- ways back and their warnings, long returns, and the route that a bypass names
+- ways back and their warnings, for which the model tries every walk of one player
+- long returns, and the route that a bypass names
 - each gate's sides and keys, and which boxes each line joins, with which pen
 - the counts in the heading and the margin
 - that boxes stay on the page and clear of each other and of the lines
 
-Reading a world, its mistakes, saving the chart and odd names are tested by examples. Text widths
-are estimated, since the viewer chooses the font, so a name of unusually wide letters can stick out.
+Reading a world, its mistakes, saving the chart and odd names are tested by examples. Where
+Chromium is installed, a script checks that Latin, Greek and Cyrillic names stay in their boxes, and
+that a right-to-left name can't turn a gate's arrow around. Text is measured for Helvetica or Arial,
+so a name can still stick out in a wider font, or if it has unusually wide symbols.
 
 **Checked on every run.** Each line runs downward, or else the command stops with no chart.
 
 A world of 1,000 areas takes about 0.1 s, and one of 10,000 about 10 s. A thousand gates in a single
-chain take about 5 s.
+chain take up to 5 s. The slowest case is a run of drops with a needed ability on each: 300 of them
+take about 1 s, and 1,000 nearly a minute. If each drop also forks, 300 can take 20 s.
