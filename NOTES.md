@@ -1,18 +1,7 @@
 # Notes
 
 ## Open questions
-- **Can a player go back to an area after taking a drop with no way out?** The spec doesn't say.
-  The waves assume that she can, as in a game with respawns or fast travel, so a find at the bottom
-  of a pit still opens gates above it. Such a pit is marked "no way back", and the command warns.
-- **Should "bypassable" assume that too?** Today it does. If a gate is a pit's only exit, and the key
-  to the way around lies in that pit, the gate says "bypassable, but the only way back". With the
-  gate walled up, a player who can't respawn would never see its far side. The alternative is to
-  follow one player, as ways back do.
-- **Does a way back have to lead to the start?** Today it does, so in a game that opens with a
-  one-way fall, every later box is red and gets a warning. Starting the chart after the fall avoids
-  that. The alternative is a line that names the areas which count as home.
-- **How long is a long return?** We count waves and not steps. A return is long if the gate opens
-  three or more waves after the area in front of it was reached.
+None.
 
 ## Rules that must always hold
 1. A gate never appears above the abilities used to open it.
@@ -22,8 +11,14 @@
 5. Areas share a box only if a player can walk from each of them to the others.
 6. A way back is promised only if one player, with the finds of earlier waves, can walk it.
 7. The chart can be read: boxes don't overlap, and no name can break the picture.
+8. One player can take every walk that's printed, step by step.
+9. If `--check` exits with 0, no walk leaves her unable to finish.
+10. A world without an ending gets the same chart and warnings as it did before there were endings.
 
 ## Other rules
+- The waves and "bypassable" assume respawns, and go on past the ending. Walks do neither, so
+  `--check` can say that an area is never entered although the chart gives it a wave.
+- A way back leads to the start, even in a world with an ending. There are no home areas.
 - A two-way gate's far side is the one that's reached later, and a one-way gate's is where it leads.
   So a shortcut between two areas that are reached anyway is bypassable. It says so if it's still
   the only way back from one of them, even with every find in hand.
@@ -36,10 +31,17 @@
   keys that it needs, apart from those of earlier waves. Its wave is the first that allows such a
   walk. If there's none, the box says "no way back if entered this early".
 - If 1,000 such walks have failed and more are left to try, the box says "may have no way back".
-- Each red box gets a warning on standard error. The exit code is still 0.
+- Without an ending, each red box gets a warning on standard error. With one, each softlock does, in
+  the report's order. The exit code is still 0.
+- A softlock leads into the box that has its second area, even if its first is in that box too. A box
+  of several areas says which one it leads into. Red wins over the ending's bright outline.
+- The limit of 200,000 situations counts those at the ending, and one more is "too many walks". A
+  chart that's "not checked" has no red anywhere, so its unreachable panel is gray.
+- An ability that she can never pick up is optional, if the game can be finished.
 - Only drops between two boxes of the same wave are drawn.
 - These are mistakes: a gate that needs something no area holds, an area that's unknown or listed
-  twice, a passage from an area to itself, and a missing or second start. Gates may share a name.
+  twice, a passage from an area to itself, a missing or second start, a second ending, and an ending
+  that is the start. So is a missing ending, under `--check`. Gates may share a name.
 - A `#` starts a comment at the start of a line or as a word by itself, so "Room #3" is a name.
 - `--out` replaces its file whole or not at all. It refuses a file that holds a valid world, or that
   it can't read.
