@@ -13,6 +13,7 @@ for a mistake in the world, and with 2 for a bad option or a file that it can't 
 
     world Little Cave                # The title is optional.
     start Entrance
+    end Shrine                       # So is the ending, which can't be the start.
 
     area Entrance: Lamp              # An area, and what can be found in it.
     area Tunnel

@@ -6,11 +6,12 @@ import ./world { Area, AreaId, Find, FindId, Gate, World }
 // `line` is none for a mistake in the file as a whole.
 pub data Mistake { line: Int?, message: Text }
 
-type Keyword = world | start | area | path | drop | gate
+type Keyword = world | start | end | area | path | drop | gate
 
 table form(keyword: Keyword) -> Str {
   :world => "world TITLE"
   :start => "start AREA"
+  :end   => "end AREA"
   :area  => "area NAME, or area NAME: FIND, FIND"
   :path  => "path AREA <-> AREA"
   :drop  => "drop AREA -> AREA"
@@ -46,7 +47,7 @@ fn read_lines(text: Str) -> List<Line> {
     if first.starts_with("#") { continue }
     keyword = Keyword.from_name(first) else fail Mistake {
       line: at + 1,
-      message: "expected world, start, area, path, drop or gate, but found \"{first}\"",
+      message: "expected world, start, end, area, path, drop or gate, but found \"{first}\"",
     }
 
     end = words.find("#") else words.size
@@ -148,7 +149,8 @@ fn Reader.gate(self, line: Line) -> Gate {
 fn only_line(lines: [Line], keyword: Keyword) -> Line? {
   matching = lines.filter(line => line.keyword == keyword)
   if matching.get(1) is some(second) {
-    fail second.mistake("there's already a {keyword.name} line")
+    article = if keyword is :end { "an" } else { "a" }
+    fail second.mistake("there's already {article} {keyword.name} line")
   }
 
   matching.first()
@@ -179,7 +181,7 @@ pub fn read_world(text: Str) -> World {
         reader.world.add_drop(from, to)
       }
       :gate => reader.world.add_gate(reader.gate(line))
-      :world | :start | :area => {}
+      :world | :start | :end | :area => {}
     }
   }
 
@@ -194,5 +196,11 @@ pub fn read_world(text: Str) -> World {
   }
 
   reader.world.start = reader.area(start, start.rest)
+  if only_line(lines, :end) is some(line) {
+    end = reader.area(line, line.rest)
+    if end == reader.world.start { fail line.mistake("the ending can't be the start") }
+    reader.world.end = end
+  }
+
   reader.world
 }

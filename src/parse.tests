@@ -61,7 +61,8 @@ fn complaint(line: Str) -> Text {
 
 test "a mistake is reported with its line" {
   gate_form = "expected gate NAME: AREA <-> AREA needs ABILITY + ABILITY | ABILITY"
-  expect complaint("room C") == `expected world, start, area, path, drop or gate, but found "room"`
+  expect complaint("room C")
+    == `expected world, start, end, area, path, drop or gate, but found "room"`
   expect complaint("area a") == `the area "a" is listed twice`
   expect complaint("area C: Map,") == "expected area NAME, or area NAME: FIND, FIND"
   expect complaint("area C, D") == `the name "C, D" can't contain ","`
@@ -76,6 +77,18 @@ test "a mistake is reported with its line" {
   expect complaint("gate A <-> B needs Key") == gate_form
   expect complaint("gate G: A <-> B needs Key |") == gate_form
   expect complaint("gate G: A <-> B needs Key | Kye") == `no area holds "Kye"`
+}
+
+test "a world may name one ending, which is an area other than the start" {
+  expect read_world("start A\narea A").end is none
+  expect read_world("end  last ROOM\nstart A\narea A\narea Last Room").end == AreaId(1)
+  expect complaint("end") == "expected end AREA"
+  expect complaint("end C") == `no area is named "C"`
+  expect complaint("end a") == "the ending can't be the start"
+  expect read_world("start A\nend B\narea A\narea B\nend B") fails Mistake {
+    line: 5,
+    message: "there's already an end line",
+  }
 }
 
 test "an area that no gate could name is refused where it's listed" {

@@ -7,6 +7,7 @@ pub type GateId = index of World.gates
 pub data World {
   title: Text,
   start: AreaId,
+  end: AreaId? = none,
   areas: List<Area>,
   finds: List<Find>,
   gates: List<Gate>,
