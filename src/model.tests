@@ -10,7 +10,13 @@ pub data Link {
   key_sets: List<List<Text>>,  // This is empty for a path or a drop.
 }
 
-pub data Sketch { start: Text, areas: List<Text>, finds: List<(Text, Text)>, links: List<Link> }
+pub data Sketch {
+  start: Text,
+  end: Text? = none,
+  areas: List<Text>,
+  finds: List<(Text, Text)>,
+  links: List<Link>,
+}
 
 // In a deep world most gates need the latest find, for long returns. A steep one has more one-way
 // links and some ways back up, for pits and loops.
@@ -108,6 +114,7 @@ pub fn Sketch.without(self, gate: Link) -> Sketch {
 // Writes the world file.
 pub fn Sketch.source(self) -> Text {
   var text = "start {@start}\n"
+  if @end is some(end) { text.add("end {end}\n") }
   for area in @areas {
     finds = @finds_in(area).join(", ")
     text.add(if finds.is_empty() { "area {area}\n" } else { "area {area}: {finds}\n" })

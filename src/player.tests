@@ -1,0 +1,79 @@
+// A slow model of one player's walks, which shares no code with the program.
+
+import random
+import ./model { Link, Sketch, random_pits, random_sketch }
+
+// A random world with an ending. Some names are in lowercase, to show how names are ordered.
+pub fn random_game(seed: u64) -> Sketch {
+  var rng = random.new(seed)
+  sketch = if rng.below(2) == 0 { random_sketch(seed) } else { random_pits(seed) }
+  areas = sketch.areas.map(area => recased(area))
+  ends = areas.filter(area => area != sketch.start)
+  Sketch {
+    start: sketch.start,
+    end: ends[rng.below(ends.size)],
+    areas,
+    finds: sketch.finds.map(((area, find)) => (recased(area), recased(find))),
+    links: sketch.links.map(link => Link {
+      ..link,
+      from: recased(link.from),
+      to: recased(link.to),
+      key_sets: link.key_sets.map(keys => keys.map(key => recased(key))),
+    }),
+  }
+}
+
+fn recased(name: Str) -> Text {
+  if name.ends_with("1") or name.ends_with("4") { name.lower_ascii() } else { name }
+}
+
+pub fn in_order(names: [Text]) -> List<Text> {
+  Set.of(names).keys().sorted_by(name => name.lower_ascii())
+}
+
+pub fn abilities(game: Sketch) -> List<Text> {
+  in_order(game.links.flat_map(link => link.key_sets.flat_map(keys => keys)))
+}
+
+// The areas that she has been in, from the start.
+pub data Walk { areas: List<Text> }
+
+pub fn Walk.area(self) -> Text { @areas[@areas.size - 1] }
+
+pub fn Walk.holding(self, game: Sketch) -> List<Text> {
+  finds = @areas.flat_map(area => game.finds_in(area))
+  abilities(game).filter(ability => finds.has(ability))
+}
+
+// The better of two walks has the lower rank.
+pub fn Walk.rank(self) -> (Int, List<Text>) {
+  (@areas.size, @areas.map(area => area.lower_ascii()))
+}
+
+// Every walk that's one step longer.
+pub fn Walk.steps(self, game: Sketch) -> List<Walk> {
+  (here, held) = (@area(), Set.of(@holding(game)))
+  if game.end == here { return [] }
+  game.links
+    .filter(link => link.entrances().has(here) and link.is_open(held))
+    .map(link => Walk { areas: @areas + [if link.from == here { link.to } else { link.from }] })
+}
+
+// Of the walks that begin with this one, the best to each situation, from the best to the worst.
+pub fn Walk.best_sequels(self, game: Sketch) -> List<Walk> {
+  var best = List<Walk>(), seen = Set<(Text, List<Text>)>(), longest: List<Walk> = [self]
+  while not longest.is_empty() {
+    var longer = List<Walk>()
+    for walk in longest.sorted_by(walk => walk.rank()) {
+      if not seen.add((walk.area(), walk.holding(game))) { continue }
+      best.push(walk)
+      longer.append(walk.steps(game))
+    }
+
+    longest = longer
+  }
+
+  best
+}
+
+pub fn best_walks(game: Sketch) -> List<Walk> { Walk { areas: [game.start] }.best_sequels(game) }
