@@ -77,3 +77,29 @@ pub fn Walk.best_sequels(self, game: Sketch) -> List<Walk> {
 }
 
 pub fn best_walks(game: Sketch) -> List<Walk> { Walk { areas: [game.start] }.best_sequels(game) }
+
+// The best way to go on from this walk to the ending.
+pub fn Walk.finished(self, game: Sketch) -> Walk? {
+  @best_sequels(game).first_where(walk => game.end == walk.area())
+}
+
+pub fn finish(game: Sketch) -> Walk? { Walk { areas: [game.start] }.finished(game) }
+
+pub fn Walk.last_step(self) -> (Text, Text) { (@areas[@areas.size - 2], @area()) }
+
+// The best walk that ends with each softlock, ordered by the softlock's areas.
+pub fn fatal_walks(game: Sketch) -> List<Walk> {
+  fatal = best_walks(game)
+    .filter(walk => walk.finished(game) is not none)
+    .flat_map(walk => walk.steps(game))
+    .filter(walk => walk.finished(game) is none)
+  var best = List<Walk>()
+  for from in in_order(game.areas) {
+    for to in in_order(game.areas) {
+      ending_so = fatal.filter(walk => walk.last_step() == (from, to))
+      if ending_so.min_by(walk => walk.rank()) is some(walk) { best.push(walk) }
+    }
+  }
+
+  best
+}
