@@ -103,3 +103,10 @@ pub fn fatal_walks(game: Sketch) -> List<Walk> {
 
   best
 }
+
+// Takes each ability out of the world in turn, and tries to finish.
+pub fn required(game: Sketch) -> List<Text> {
+  abilities(game).filter(ability => {
+    finish(Sketch { ..game, finds: game.finds.filter(find => find.1 != ability) }) is none
+  })
+}

@@ -4,7 +4,7 @@
 
 import bitset { BitSet }
 import unicode
-import ./world { AreaId, Exit, World }
+import ./world { AreaId, Exit, FindId, World }
 
 pub const max_situations = 200_000
 
@@ -41,9 +41,11 @@ fn abilities_by_area(world: World) -> SideTable<AreaId, BitSet> {
   })
 }
 
+pub fn opens(keys: [FindId], held: BitSet) -> Bool { keys.all(key => held.has(Int(key))) }
+
 fn can_pass(world: World, exit: Exit, held: BitSet) -> Bool {
   gate = exit.gate else return true
-  world.gates[gate].key_sets.any(keys => keys.all(key => held.has(Int(key))))
+  world.gates[gate].key_sets.any(keys => opens(keys, held))
 }
 
 // Adds the situation if it's new.
