@@ -110,3 +110,30 @@ pub fn required(game: Sketch) -> List<Text> {
     finish(Sketch { ..game, finds: game.finds.filter(find => find.1 != ability) }) is none
   })
 }
+
+// The whole report, as the ticket words it.
+pub fn report(game: Sketch) -> Text {
+  entered = best_walks(game).map(walk => walk.area())
+  never_entered = in_order(game.areas).filter(area => not entered.has(area)).join(", ")
+  best =
+    finish(game) else return written([("finish", "impossible"), ("never entered", never_entered)])
+  needed = required(game)
+  var lines: List<(Text, Text)> = [
+    ("finish", best.areas.join(" -> ")),
+    ("required", needed.join(", ")),
+    ("optional", abilities(game).filter(ability => not needed.has(ability)).join(", ")),
+    ("never entered", never_entered),
+  ]
+
+  for walk in fatal_walks(game) {
+    lines.push(("softlock", "{walk.last_step().0} -> {walk.area()}"))
+    lines.push(("  walk", walk.areas.join(" -> ")))
+    lines.push(("  holding", walk.holding(game).join(", ")))
+  }
+
+  written(lines)
+}
+
+fn written(lines: [(Text, Text)]) -> Text {
+  lines.filter(line => not line.1.is_empty()).map(((label, list)) => "{label}: {list}\n").join("")
+}
