@@ -46,6 +46,39 @@ assume that she can go back to any area that she has reached, as with a respawn.
   freely connected with the start.
 - **The hatched panel** has the gates that never open, and the areas and finds that are out of reach.
 
+## Checking the ending
+
+    tmp/main my.world --check
+
+This prints a report in place of the chart, or saves it with `--out`. The world needs an `end` line.
+
+    finish: Top -> Side -> Top -> Pit -> Top -> Exit
+    required: Key, Rope
+    optional: Boots
+    never entered: Attic
+    softlock: Top -> Pit
+      walk: Top -> Pit
+      holding: Key
+
+The report follows one player, who **walks** from the start a passage at a time, and never respawns.
+She takes every find in each area that she's in, and stops when she enters the ending.
+
+- `finish` is the best walk to the ending. That's the one with the fewest steps, and among equals,
+  with the earlier name where they first differ. If there's none, it says `impossible`, and only
+  `never entered` may follow.
+- An ability is `required` if she couldn't finish were it alone taken out of the world. The others
+  are `optional`. Finds that no gate needs aren't listed.
+- `never entered` lists the areas on no walk.
+- A `softlock` is a step such that, on some walk, she could still finish before it and can't after
+  it. Each pair of areas is listed once, with the best such walk and her abilities after it.
+
+Names are ordered by their lowercase forms, and a line whose list is empty is left out. It exits with
+0 if the game can be finished and has no softlock, and otherwise with 3.
+
+**The limit.** A *situation* is an area together with the abilities that she holds there. If she can
+be in more than 200,000, the report is only `unknown: too many walks`, and it exits with 4. Each
+ability that she's free to take or leave can double the number, so 300 areas allow about 9 of those.
+
 ## What's proved, and what's tested
 
 **Proved,** of the cards and where they're placed, for every world that the command reads and

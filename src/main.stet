@@ -1,4 +1,4 @@
-// keys-and-gates [WORLD] [--out FILE]
+// keys-and-gates [WORLD] [--check] [--out FILE]
 
 import cli
 import io
@@ -6,13 +6,15 @@ import system
 import ./parse
 import ./places { PlaceId }
 import ./progression { Progression }
+import ./report
 import ./svg
 import ./world { World }
 
 // Draws a chart of what unlocks what in a game world, as SVG.
 data Options {
   world: cli.File?,  // the world to chart, or else standard input
-  out: cli.File?,    // save the chart here, and don't print it
+  out: cli.File?,  // save the chart or the report here, and don't print it
+  check: Bool,  // report whether the game can be finished, and its softlocks, in place of the chart
 }
 
 Options is cli.Cli { world as "WORLD", out as "-o --out FILE" }
@@ -53,12 +55,27 @@ fn warn_of_traps(world: World, analysis: Progression) {
   }
 }
 
+fn check_ending(world: World, out: Path?) -> u8 {
+  if world.end is none {
+    fail parse.Mistake {
+      line: none,
+      message: "--check needs a line that names the ending, as in \"end Throne Room\"",
+    }
+  }
+
+  checked = report.check(world)
+  io.save_or_print(out, add => add(checked.written(world)))
+  checked.exit_code()
+}
+
 fn run(options: Options) -> u8 {
   if options.out is some(out) and holds_a_world(out.path()) {
-    return cli.report(cli.invalid("keys-and-gates", "--out would replace a world with a chart"))
+    output = if options.check { "report" } else { "chart" }
+    return cli.report(cli.invalid("keys-and-gates", "--out would replace a world with a {output}"))
   }
 
   world = parse.read_world(read_source(options))
+  if options.check { return check_ending(world, options.out?.path()) }
   analysis = progression.analyze(world)
   warn_of_traps(world, analysis)
   picture = svg.draw(world, analysis)

@@ -125,3 +125,164 @@ test "a file that isn't a world is replaced" with scenarios {
 test "whatever fails, the saved chart is the old one or the new one" with scenarios {
   with_tool(() => check_all_or_nothing("tiny --out old.svg"))
 }
+
+const fall = """
+  start Sky
+  end Throne
+  area Sky
+  area Town: Lamp
+  area Cave: Claw, Old Coin
+  area Shed: Bomb
+  area Throne
+  area Credits
+  drop Sky -> Town
+  path Town <-> Shed
+  gate Dark: Town <-> Cave needs Lamp
+  gate Cliff: Town -> Throne needs Claw + Lamp | Bomb + Lamp
+  path Throne <-> Credits
+
+  """
+
+const rope = """
+  start Top
+  end Exit
+  area Top
+  area Side: Rope
+  area Pit: Key
+  area Exit
+  path Top <-> Side
+  drop Top -> Pit
+  gate Climb: Pit -> Top needs Rope
+  gate Door: Top <-> Exit needs Key
+
+  """
+
+const seal = """
+  start Fork
+  end Vault
+  area Fork
+  area Left: Sun
+  area Right: Moon
+  area Hall
+  area Vault
+  drop Fork -> Left
+  drop Fork -> Right
+  drop Left -> Hall
+  drop Right -> Hall
+  gate Seal: Hall <-> Vault needs Sun + Moon
+
+  """
+
+const bog = """
+  start Hub
+  end Moon
+  area Hub
+  area Yard: Wings
+  area attic: Boots, Hook
+  area Bog
+  area Well
+  area Deep
+  area Moon
+  path Hub <-> Yard
+  path Hub <-> attic
+  drop Yard -> Well
+  drop Well -> Deep
+  gate Chute: Hub -> Bog needs Wings | Hook
+  drop attic -> Bog
+  gate Reeds: Bog -> Hub needs Boots + Wings
+  gate Launch: Hub -> Moon needs Wings | Boots
+
+  """
+
+test "an opening fall is no softlock, and nothing past the ending is entered" with scenarios {
+  expected = """
+    finish: Sky -> Town -> Cave -> Town -> Throne
+    required: Lamp
+    optional: Bomb, Claw
+    never entered: Credits
+
+    """
+
+  with_tool(() => {
+    write_file("fall.world", fall)
+    expect run_command("fall.world --check") == CommandResult { stdout: expected }
+  })
+}
+
+test "a pit is a softlock although the rope is above it" with scenarios {
+  expected = """
+    finish: Top -> Side -> Top -> Pit -> Top -> Exit
+    required: Key, Rope
+    softlock: Top -> Pit
+      walk: Top -> Pit
+      holding: Key
+
+    """
+
+  with_tool(() => {
+    expect run_command("--check", input: rope) == CommandResult { exit_code: 3, stdout: expected }
+  })
+}
+
+test "a game can't be finished if its keys are on different drops" with scenarios {
+  expected = """
+    finish: impossible
+    never entered: Vault
+
+    """
+
+  with_tool(() => {
+    expect run_command("--check", input: seal) == CommandResult { exit_code: 3, stdout: expected }
+  })
+}
+
+test "softlocks are listed in the order of their areas" with scenarios {
+  expected = """
+    finish: Hub -> attic -> Hub -> Moon
+    optional: Boots, Hook, Wings
+    softlock: attic -> Bog
+      walk: Hub -> attic -> Bog
+      holding: Boots, Hook
+    softlock: Hub -> Bog
+      walk: Hub -> attic -> Hub -> Bog
+      holding: Boots, Hook
+    softlock: Yard -> Well
+      walk: Hub -> Yard -> Well
+      holding: Wings
+
+    """
+
+  with_tool(() => {
+    expect run_command("--check", input: bog) == CommandResult { exit_code: 3, stdout: expected }
+  })
+}
+
+test "the report is saved with --out, but never over a world" with scenarios {
+  with_tool(() => {
+    expect run_command("--check --out old.svg", input: rope) == CommandResult { exit_code: 3 }
+    expect read_file("old.svg") == run_command("--check", input: rope).stdout
+    write_file("mine", rope)
+    for command in ["mine --check --out mine", "--check --out mine", "--out mine"] {
+      expect run_command(command, input: rope).exit_code == 2
+      expect read_file("mine") == rope
+    }
+
+    expect run_command("mine --check --out none/report").exit_code == 2
+  })
+}
+
+test "it's a mistake to check a world with no ending, or to end at the start" with scenarios {
+  with_tool(() => {
+    expect run_command("--check -o old.svg", input: rope.replace("end Exit\n", ""))
+      == CommandResult {
+        exit_code: 1,
+        stderr: "keys-and-gates: --check needs a line that names the ending, as in \"end Throne Room\"\n",
+      }
+
+    expect read_file("old.svg") == "old"
+    expect run_command("", input: rope.replace("end Exit", "end top")) == CommandResult {
+      exit_code: 1,
+      stderr: "keys-and-gates: line 2: the ending can't be the start\n",
+    }
+  })
+}
