@@ -27,16 +27,33 @@ pub fn key_color(palette: Palette, key: FindId) -> Text {
 
 fn area_name(world: World, area: AreaId) -> Text { isolated(world.areas[area].name) }
 
-fn way_back_note(way_back: WayBack) -> List<List<Label>> {
+fn way_back_note(way_back: WayBack, color: Str) -> List<List<Label>> {
   claim has_no_finds(result)
 
   match way_back {
     :open => []
-    :opens_in(wave) => paragraph(:note, "way back opens in wave {wave}", colors.muted)
-    :too_early => paragraph(:note, "no way back if entered this early", colors.danger)
-    :undecided => paragraph(:note, "may have no way back", colors.danger)
-    :missing => paragraph(:note, "no way back", colors.danger)
+    :opens_in(wave) => paragraph(:note, "way back opens in wave {wave}", color)
+    :too_early => paragraph(:note, "no way back if entered this early", color)
+    :undecided => paragraph(:note, "may have no way back", color)
+    :missing => paragraph(:note, "no way back", color)
   }
+}
+
+// A note for each softlock that leads into one of the place's areas.
+fn softlock_notes(world: World, progression: Progression, id: PlaceId) -> List<List<Label>> {
+  claim has_no_finds(result)
+
+  some(:finishable(softlocks)) = progression.verdict else return []
+  is_merged = progression.places.all[id].areas.size > 1
+  var rows = List<List<Label>>()
+  for softlock in softlocks {
+    if progression.places.of_area[softlock.to] != id { continue }
+    into = if is_merged { " into {area_name(world, softlock.to)}" } else { "" }
+    note = "softlock from {area_name(world, softlock.from)}{into}"
+    rows.append(paragraph(:note, note, colors.danger))
+  }
+
+  rows
 }
 
 // A label for each of the place's finds, with the abilities first.
@@ -100,14 +117,25 @@ pub fn place_card(world: World, progression: Progression, palette: Palette, id: 
     outline = colors.bright
   }
 
+  if world.end is some(end) and progression.places.of_area[end] == id {
+    rows.append(paragraph(:note, "END: {area_name(world, end)}", colors.bright))
+    outline = colors.bright
+  }
+
   listed =
     List.filled_by(names.size, at => if at + 1 < names.size { "{names[at]}," } else { names[at] })
   rows.append(unbroken(:caption, listed, colors.bright))
   rows.append(flow(find_labels(world, progression, palette, id)))
   if progression.ways_back[id] is some(way_back) {
-    rows.append(way_back_note(way_back))
-    if way_back.is_trap() { outline = colors.danger }
+    // With an ending, a player may not need a way back, so only a softlock makes a box red.
+    is_red = way_back.is_trap() and world.end is none
+    rows.append(way_back_note(way_back, if is_red { colors.danger } else { colors.muted }))
+    if is_red { outline = colors.danger }
   }
+
+  notes = softlock_notes(world, progression, id)
+  if not notes.is_empty() { outline = colors.danger }
+  rows.append(notes)
 
   Card { shape: :rounded, outline, rows }
 }

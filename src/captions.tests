@@ -63,7 +63,7 @@ fn check_ways_back(sketch: Sketch) -> List<Text> {
   analysis = progression.analyze(world)
   world.area_ids().map(area => {
     way_back = analysis.ways_back[analysis.places.of_area[area]] else return ""
-    note = way_back_note(way_back).map(row => row[0].text).join(" ")
+    note = way_back_note(way_back, colors.muted).map(row => row[0].text).join(" ")
     expect note == sketch.way_back(world.areas[area].name)
     note
   })

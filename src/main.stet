@@ -7,6 +7,7 @@ import ./parse
 import ./places { PlaceId }
 import ./progression { Progression }
 import ./report
+import ./softlocks { Verdict }
 import ./svg
 import ./world { World }
 
@@ -42,16 +43,30 @@ fn report_mistake(mistake: parse.Mistake) -> u8 {
   io.report(1, "keys-and-gates: {system.unquoted_line(message)}")
 }
 
+fn warn(message: Str) {
+  Log.line("keys-and-gates: warning: {system.unquoted_line(message)}")
+}
+
 // The waves assume that a player can return from anywhere, so the designer should know where not.
 fn warn_of_traps(world: World, analysis: Progression) {
   for id: PlaceId, place in analysis.places.all {
     if place.wave is some(wave)
         and analysis.ways_back[id] is some(way_back)
         and way_back.is_trap() {
-      names = system.unquoted_line(place.areas.map(area => world.areas[area].name).join(", "))
-      leaves = system.unquoted_line(if way_back is :undecided { "may leave" } else { "leaves" })
-      Log.line("keys-and-gates: warning: entering {names} in wave {wave} {leaves} no way back")
+      names = place.areas.map(area => world.areas[area].name).join(", ")
+      leaves = if way_back is :undecided { "may leave" } else { "leaves" }
+      warn("entering {names} in wave {wave} {leaves} no way back")
     }
+  }
+}
+
+fn warn_of_verdict(world: World, verdict: Verdict) {
+  match verdict {
+    :finishable(found) => for softlock in found {
+      warn("softlock: {world.areas[softlock.from].name} -> {world.areas[softlock.to].name}")
+    }
+    :unfinishable => warn("the game can't be finished")
+    :unchecked => warn("the ending was not checked, since there are too many walks")
   }
 }
 
@@ -77,7 +92,11 @@ fn run(options: Options) -> u8 {
   world = parse.read_world(read_source(options))
   if options.check { return check_ending(world, options.out?.path()) }
   analysis = progression.analyze(world)
-  warn_of_traps(world, analysis)
+  match analysis.verdict {
+    some(verdict) => warn_of_verdict(world, verdict)
+    none => warn_of_traps(world, analysis)
+  }
+
   picture = svg.draw(world, analysis)
   io.save_or_print(options.out?.path(), add => add(picture))
   0

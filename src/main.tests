@@ -1,5 +1,6 @@
 import server/scenarios { CommandResult, check_all_or_nothing, read_file, run_command, write_file }
 import ./model { random_sketch }
+import ./player { random_game }
 
 const tiny = "world Tiny\nstart A\narea A: Key\narea B\ngate Door: A <-> B needs Key\n"
 
@@ -284,5 +285,28 @@ test "it's a mistake to check a world with no ending, or to end at the start" wi
       exit_code: 1,
       stderr: "keys-and-gates: line 2: the ending can't be the start\n",
     }
+  })
+}
+
+test "the chart warns of a softlock or a game that can't be finished, but not of a fall"
+    with scenarios {
+  with_tool(() => {
+    expect run_command("--out chart.svg", input: fall) == CommandResult {}
+    expect run_command("--out chart.svg", input: rope)
+      == CommandResult { stderr: "keys-and-gates: warning: softlock: Top -> Pit\n" }
+    expect run_command("--out chart.svg", input: seal)
+      == CommandResult { stderr: "keys-and-gates: warning: the game can't be finished\n" }
+  })
+}
+
+test "there's a warning for each of the model's softlocks, and no other" (seed: u64)
+    with scenarios {
+  game = random_game(seed)
+  var warnings: List<Text> =
+    player.fatal_walks(game).map(walk => "softlock: {walk.last_step().0} -> {walk.area()}")
+  if player.finish(game) is none { warnings.push("the game can't be finished") }
+  stderr = warnings.map(warning => "keys-and-gates: warning: {warning}\n").join("")
+  with_tool(() => {
+    expect run_command("-o new.svg", input: game.source()) == CommandResult { stderr }
   })
 }

@@ -4,6 +4,7 @@ import ./explore { Exploration, Visit }
 import ./gates { Opening }
 import ./places { PlaceId, Places }
 import ./regions { Regions, WayBack }
+import ./softlocks { Verdict }
 import ./world { AreaId, GateId, World }
 
 pub data GateFacts {
@@ -28,6 +29,7 @@ pub data Progression {
   ways_back: SideTable<PlaceId, WayBack?>,  // A place that's out of reach has none.
   gates: SideTable<GateId, GateFacts>,
   waves: List<Wave>,
+  verdict: Verdict?,  // A world without an ending has none.
 }
 
 pub spec fn GateFacts.are_true(self, world: World, exploration: Exploration, id: GateId) -> Bool {
@@ -102,6 +104,7 @@ pub fn analyze(world: World) -> Progression {
     exploration,
     places: condensed,
     waves: [],
+    verdict: world.end.map(_ => softlocks.judge(world)),
   }
 
   // The chart ends with the last wave in which a gate opens or a place is reached.

@@ -63,3 +63,11 @@ pub fn find(world: World, found: Situations) -> List<Softlock> {
 
 // The best walk whose last step is the fatal one.
 pub fn Softlock.walk(self, found: Situations) -> List<AreaId> { found.walk_to(@before) + [@to] }
+
+// What the chart says of a world's ending. It's unchecked if there are too many situations.
+pub type Verdict = finishable(List<Softlock>) | unfinishable | unchecked
+
+pub fn judge(world: World) -> Verdict {
+  found = situations.search(world) else return :unchecked
+  if finish(world, found) is none { :unfinishable } else { :finishable(find(world, found)) }
+}

@@ -2,6 +2,7 @@
 import ./drawing { Bounds, Drawing, Frame, Pen, Word }
 import ./model { Link, Sketch, random_sketch }
 import ./parse { read_world }
+import ./player { random_game }
 
 fn picture_of(source: Str) -> Text {
   world = read_world(source)
@@ -470,4 +471,81 @@ test "large counts are all written with commas" {
   expect picture.contains(">1,001 of 1,001 areas freely connected<")
   expect picture.contains(">1,000 seen but still shut<")
   expect picture.contains(" 1,000 of 2,000 gates bypassable<")
+}
+
+// The notes that a place's box has in a world with an ending, by their color.
+fn check_marks(game: Sketch, drawn: Drawing) {
+  steps = player.fatal_walks(game).map(walk => walk.last_step())
+  for box in drawn.boxes.filter(box => not box.is_gate) {
+    areas = box.title().split_text(", ").list()
+    var marks = List<Text>()
+    if areas.has(game.start) { marks.push("START: {game.start}") }
+    if game.end is some(end) and areas.has(end) { marks.push("END: {end}") }
+    softlocks: List<Text> = steps.filter(step => areas.has(step.1)).map(((from, to)) => {
+      if areas.size == 1 { "softlock from {from}" } else { "softlock from {from} into {to}" }
+    })
+
+    expect notes_in(box, colors.bright) == marks.join(" ")
+    expect notes_in(box, colors.muted) == game.way_back(areas[0])
+    expect notes_in(box, colors.danger) == softlocks.join(" ")
+    expect (box.outline == colors.danger) == not softlocks.is_empty()
+    expect (box.outline == colors.bright) == (softlocks.is_empty() and not marks.is_empty())
+  }
+}
+
+fn notes_in(box: Frame, color: Str) -> Text {
+  box.words_of("note").filter(word => word.color == color).map(word => word.text).join(" ")
+}
+
+// What a box shows, apart from its notes.
+fn contents(box: Frame) -> List<(Text, Text)> {
+  box.words.filter(word => word.class != "note").map(word => (word.text, word.color))
+}
+
+// An ending changes only the places' notes and outlines.
+fn check_game(game: Sketch) -> Drawing {
+  drawn = drawing.read(picture_of(game.source()))
+  endless = drawing.read(picture_of(Sketch { ..game, end: none }.source()))
+  expect drawn.boxes.map(box => contents(box)) == endless.boxes.map(box => contents(box))
+  check_marks(game, drawn)
+  check_room(drawn)
+  check_gates(game, drawn)
+  check_lines(game, drawn)
+  check_waves(game, drawn)
+  drawn
+}
+
+test "with an ending, a box is red just when the model has a softlock into it" (seed: u64) {
+  _ = check_game(random_game(seed))
+}
+
+test "a fixed set of games, which has every kind of mark, matches the model" {
+  set_time_limit(120s)
+  boxes = List.filled_by(30, seed => check_game(random_game(u64(seed))).boxes).flat_map(it => it)
+  notes = boxes.map(box => box.says("note"))
+  expect notes.any(note => note.contains("softlock from") and not note.contains(" into "))
+  expect notes.any(note => note.contains(" into "))
+  expect notes.any(note => note.contains("START: ") and note.contains("END: "))
+  expect notes.has("no way back")
+}
+
+test "a softlock between two areas of one box makes it red, even if it has the ending" {
+  drawn = drawing.read(picture_of("""
+    start Hall
+    end Exit
+    area Hall: Key
+    area Side: Rope
+    area Top
+    area Pit
+    area Exit
+    path Hall <-> Side
+    gate Door: Hall -> Top needs Key
+    path Top <-> Exit
+    drop Top -> Pit
+    gate Climb: Pit -> Top needs Rope
+    """))
+
+  [box] = drawn.boxes.filter(box => box.outline == colors.danger) else panic("one box is red")
+  expect box.title() == "Top, Pit, Exit"
+  expect box.says("note") == "END: Exit no way back softlock from Top into Pit"
 }
