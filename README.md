@@ -46,6 +46,11 @@ assume that she can go back to any area that she has reached, as with a respawn.
   freely connected with the start.
 - **The hatched panel** has the gates that never open, and the areas and finds that are out of reach.
 
+**In a world with an ending,** its box is marked like the start's, and red means something else. A box
+is red exactly when a softlock leads into it, and says from where. Each softlock gets a warning, and
+a missing way back doesn't. If no walk gets to the ending, the heading and a warning say "can't be
+finished". The exit code is still 0. The next section defines these words.
+
 ## Checking the ending
 
     tmp/main my.world --check
@@ -76,8 +81,8 @@ Names are ordered by their lowercase forms, and a line whose list is empty is le
 0 if the game can be finished and has no softlock, and otherwise with 3.
 
 **The limit.** A *situation* is an area together with the abilities that she holds there. If she can
-be in more than 200,000, the report is only `unknown: too many walks`, and it exits with 4. Each
-ability that she's free to take or leave can double the number, so 300 areas allow about 9 of those.
+be in more than 200,000, the report is only `unknown: too many walks`, and it exits with 4. The
+chart then has no red, and says "not checked" in its heading and a warning. Each ability that she's free to take or leave can double the number, so 300 areas allow about 9 of those.
 
 ## What's proved, and what's tested
 

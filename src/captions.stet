@@ -25,6 +25,11 @@ pub fn key_color(palette: Palette, key: FindId) -> Text {
   palette[key] else panic("each key has a color")
 }
 
+// A chart whose ending wasn't checked has no red, so that none can be taken for a finding.
+pub fn alarm_color(progression: Progression) -> Text {
+  if progression.verdict is some(:unchecked) { colors.muted } else { colors.danger }
+}
+
 fn area_name(world: World, area: AreaId) -> Text { isolated(world.areas[area].name) }
 
 fn way_back_note(way_back: WayBack, color: Str) -> List<List<Label>> {
@@ -205,7 +210,7 @@ fn sealed_note(world: World, progression: Progression, id: GateId) -> List<List<
   if progression.gates[id].opening is not none { return [] }
   (near, _) = gates.sides(progression.exploration, world.gates[id])
   if not progression.exploration.has_reached(near) {
-    return paragraph(:note, "{area_name(world, near)} is never reached", colors.danger)
+    return paragraph(:note, "{area_name(world, near)} is never reached", alarm_color(progression))
   }
 
   keys = Set.of(world.gates[id].key_sets.flat_map(key_set => key_set))
@@ -213,7 +218,7 @@ fn sealed_note(world: World, progression: Progression, id: GateId) -> List<List<
   paragraph(
     :note,
     "out of reach: {missing.map(key => isolated(world.finds[key].name)).join(", ")}",
-    colors.danger,
+    alarm_color(progression),
   )
 }
 

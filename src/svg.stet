@@ -45,7 +45,18 @@ fn heading(world: World, progression: Progression) -> Section {
   ].join(" · ")
 
   title = bold_text(margin, 56, title_size, colors.bright, world.title)
-  Section { height: 104, drawing: "{title}{text(margin, 82, 14, colors.muted, summary)}\n" }
+  drawing: Html = "{title}{text(margin, 82, 14, colors.muted, summary)}\n"
+  notice: Html = match progression.verdict {
+    some(:unfinishable) => "This game can't be finished."
+    some(:unchecked) => "The ending was not checked, since there are too many walks."
+    some(:finishable(_)) | none => return Section { height: 104, drawing }
+  }
+
+  color = if progression.verdict is some(:unchecked) { colors.bright } else { colors.danger }
+  Section {
+    height: 130,
+    drawing: "{drawing}<text x='{margin}' y='108' font-size='16' font-weight='700' fill='{color}'>{notice}</text>\n",
+  }
 }
 
 // A short line, for the legend.
@@ -54,7 +65,31 @@ fn sample_at(x: Int) -> Route {
   Route { start, strokes: [Stroke { from: start, to: end }], ends: [end] }
 }
 
-fn legend() -> Section {
+fn legend_row(samples: [(Int, Html, Text)]) -> Html {
+  entries: List<Html> = samples.map(((x, sample, meaning)) => {
+    "<g transform='translate({margin + x} 0)'>{sample}{text(26, 16, 12, colors.muted, meaning)}</g>"
+  })
+
+  "{entries}"
+}
+
+// The legend's second row, which only a world with an ending has.
+fn outlines_legend(progression: Progression) -> Html {
+  box: Html = "<rect y='4' width='18' height='16' rx='4' fill='none' stroke='{captions.alarm_color(progression)}' stroke-width='1.5'/>"
+  gate: Html = "<polygon points='4,4 14,4 18,8 18,16 14,20 4,20 0,16 0,8' fill='none' stroke='{colors.bypass}' stroke-width='1.5' stroke-dasharray='4 3'/>"
+  red_boxes: Text = if progression.verdict is some(:unchecked) {
+    "a red box would mark a softlock, had they been checked"
+  } else {
+    "a red box is a softlock: a step into it can lose the game"
+  }
+
+  legend_row([
+    (0, box, red_boxes),
+    (360, gate, "a dashed gate is bypassable: both sides can be reached without it"),
+  ])
+}
+
+fn legend(progression: Progression) -> Section {
   samples: List<(Int, Html, Text)> = [
     (0, pens.key(sample_at(8), colors.ability(0)), "an ability opens a gate"),
     (200, pens.passage(sample_at(8)), "a gate leads on"),
@@ -62,11 +97,12 @@ fn legend() -> Section {
     (520, pens.long_return(sample_at(8)), "a long return to an earlier area"),
   ]
 
-  entries: List<Html> = samples.map(((x, sample, meaning)) => {
-    "<g transform='translate({margin + x} 0)'>{sample}{text(26, 16, 12, colors.muted, meaning)}</g>"
-  })
-
-  Section { height: 44, drawing: "{entries}" }
+  lines = legend_row(samples)
+  if progression.verdict is none { return Section { height: 44, drawing: lines } }
+  Section {
+    height: 74,
+    drawing: "{lines}<g transform='translate(0 30)'>{outlines_legend(progression)}</g>",
+  }
 }
 
 fn finds_gutter(number: Int, wave: Wave, top: Int) -> Html {
@@ -155,7 +191,7 @@ fn rows(chart: Chart, placed: Layout, progression: Progression, width: Int) -> S
 }
 
 // A hatched panel below the rows, which no line leads to. Its cards fill it from left to right.
-fn unreachable(cards: [Card], width: Int) -> Section {
+fn unreachable(cards: [Card], width: Int, color: Str) -> Section {
   if cards.is_empty() { return Section { height: 0, drawing: "" } }
   top = margin + row_padding
   var drawn = List<Html>(), corner = Point { x: gutter_width, y: top }, bottom = top + 40
@@ -173,9 +209,9 @@ fn unreachable(cards: [Card], width: Int) -> Section {
   Section {
     height,
     drawing: """
-      <pattern id='hatch' width='12' height='12' patternUnits='userSpaceOnUse' patternTransform='rotate(45)'><rect width='5' height='12' fill='{colors.danger}' opacity='0.07'/></pattern>
-      <rect x='{margin / 2}' y='{margin}' width='{width - margin}' height='{height - margin}' rx='12' fill='url(#hatch)' stroke='{colors.danger}' stroke-opacity='0.5'/>
-      {bold_text(margin, top + 12, 16, colors.danger, "Unreachable")}
+      <pattern id='hatch' width='12' height='12' patternUnits='userSpaceOnUse' patternTransform='rotate(45)'><rect width='5' height='12' fill='{color}' opacity='0.07'/></pattern>
+      <rect x='{margin / 2}' y='{margin}' width='{width - margin}' height='{height - margin}' rx='12' fill='url(#hatch)' stroke='{color}' stroke-opacity='0.5'/>
+      {bold_text(margin, top + 12, 16, color, "Unreachable")}
       {text(margin, top + 32, 11, colors.muted, "No wave opens or reaches these.")}
       {drawn}
       """,
@@ -206,9 +242,9 @@ pub fn draw(world: World, progression: Progression) -> Text {
   width = max(max(min_width, title_width), gutter_width + max(placed.width, widest_card) + margin)
   sections = [
     heading(world, progression),
-    legend(),
+    legend(progression),
     rows(composed, placed, progression, width),
-    unreachable(left_out, width),
+    unreachable(left_out, width, captions.alarm_color(progression)),
   ]
   var parts = List<Html>(), height = 0
   for section in sections {

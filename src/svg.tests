@@ -502,11 +502,19 @@ fn contents(box: Frame) -> List<(Text, Text)> {
   box.words.filter(word => word.class != "note").map(word => (word.text, word.color))
 }
 
-// An ending changes only the places' notes and outlines.
+// All the words above the legend.
+fn heading_of(drawn: Drawing) -> Text {
+  legend_top = drawn.lines[0].start().y
+  drawn.words.filter(word => word.at.y < legend_top).map(word => word.text).join(" ")
+}
+
+// Below the legend, an ending changes only the places' notes and outlines.
 fn check_game(game: Sketch) -> Drawing {
   drawn = drawing.read(picture_of(game.source()))
   endless = drawing.read(picture_of(Sketch { ..game, end: none }.source()))
   expect drawn.boxes.map(box => contents(box)) == endless.boxes.map(box => contents(box))
+  expect heading_of(drawn).contains("can't be finished") == (player.finish(game) is none)
+  expect not heading_of(drawn).contains("not checked")
   check_marks(game, drawn)
   check_room(drawn)
   check_gates(game, drawn)
@@ -521,8 +529,9 @@ test "with an ending, a box is red just when the model has a softlock into it" (
 
 test "a fixed set of games, which has every kind of mark, matches the model" {
   set_time_limit(120s)
-  boxes = List.filled_by(30, seed => check_game(random_game(u64(seed))).boxes).flat_map(it => it)
-  notes = boxes.map(box => box.says("note"))
+  drawings = List.filled_by(30, seed => check_game(random_game(u64(seed))))
+  expect drawings.any(drawn => heading_of(drawn).contains("can't be finished"))
+  notes = drawings.flat_map(drawn => drawn.boxes.map(box => box.says("note")))
   expect notes.any(note => note.contains("softlock from") and not note.contains(" into "))
   expect notes.any(note => note.contains(" into "))
   expect notes.any(note => note.contains("START: ") and note.contains("END: "))
@@ -548,4 +557,24 @@ test "a softlock between two areas of one box makes it red, even if it has the e
   [box] = drawn.boxes.filter(box => box.outline == colors.danger) else panic("one box is red")
   expect box.title() == "Top, Pit, Exit"
   expect box.says("note") == "END: Exit no way back softlock from Top into Pit"
+}
+
+test "the legend explains red boxes and dashed gates, if there's an ending" {
+  ending = each("", "end B")
+  drawn = drawing.read(picture_of("start A\narea A\narea B\npath A <-> B\n{ending}"))
+  legend = drawn.words.filter(word => word.at.y < drawn.stripes[0].top)
+  meaning = each("a red box is a softlock", "a dashed gate is bypassable")
+  expect legend.any(word => word.text.starts_with(meaning)) == (ending != "")
+}
+
+test "a chart whose ending wasn't checked says so, and has no red" {
+  world = read_world("{example}\nend Throne Room")
+  analysis = progression.analyze(world)
+  expect draw(world, analysis).contains(colors.danger)
+
+  picture = draw(world, Progression { ..analysis, verdict: :unchecked })
+  drawn = drawing.read(picture)
+  expect heading_of(drawn).contains("not checked") and not picture.contains("be finished")
+  expect drawn.panel is not none and not picture.contains(colors.danger)
+  check_room(drawn)
 }
