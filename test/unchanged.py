@@ -1,0 +1,62 @@
+#!/usr/bin/env python3
+# A world without an ending gets the same chart and warnings as it did before there were endings.
+# The digests are of what the program printed then, so only a ticket that changes it may change them.
+import hashlib
+import os
+import subprocess
+
+
+class Dice:
+    """Python's own generator doesn't promise the same numbers in every version."""
+
+    def __init__(self, seed):
+        self.state = seed
+
+    def below(self, count):
+        self.state = (self.state * 6364136223846793005 + 1442695040888963407) % 2**64
+        return (self.state >> 33) % count
+
+
+def mixed_world(dice):
+    count = 2 + dice.below(14)
+    lines = ["start A0", *(f"area A{at}: K{at}, Coin {dice.below(4)}" for at in range(count))]
+    for at in range(1, 2 * count):
+        later = at if at < count else 1 + dice.below(count - 1)
+        ends = [later - 1 if dice.below(2) else dice.below(later), later]
+        first, second = ends if dice.below(4) else reversed(ends)
+        needs = " | ".join(f"K{dice.below(later)} + K{dice.below(later + 1)}" for _ in range(dice.below(3)))
+        kind, arrow = ("drop", "->") if dice.below(2) else ("path", "<->")
+        link = f"A{first} {arrow} A{second}"
+        lines.append(f"gate G{at}: {link} needs {needs}" if needs else f"{kind} {link}")
+    return lines
+
+
+def forking_world(dice):
+    # Few routes, if any, have the keys to the climb. So the order in which they're tried decides
+    # whether the search for a way back gives up.
+    count = 10 + dice.below(3)
+    lines = ["start A0", "area A0"]
+    for at in range(1, count + 1):
+        lines += [f"area A{at}", f"area B{at}: Z{at}", f"area L{at}: X{at}", f"area R{at}: Y{at}"]
+        lines += [f"path A{at} <-> B{at}", f"drop L{at} -> A{at}", f"drop R{at} -> B{at}"]
+        lines += [f"drop A{at - 1} -> L{at}", f"drop {'B' if at > 1 and dice.below(2) else 'A'}{at - 1} -> R{at}"]
+    pairs = [f"X{at} + Y{at} + Z{at}" for at in range(1, count + 1)]
+    route = " + ".join(f"{'XY'[dice.below(2)]}{at}" for at in range(1, count + 1))
+    return [*lines, f"gate Climb: A{count} -> A0 needs {' | '.join([*pairs, route])}"]
+
+
+def digest(make_world, count, notes):
+    printed = b""
+    for seed in range(count):
+        source = "\n".join(make_world(Dice(seed))).encode()
+        result = subprocess.run([os.environ["PROGRAM"]], input=source, capture_output=True, check=True)
+        printed += result.stdout + result.stderr
+    assert all(note.encode() in printed for note in notes)
+    return hashlib.sha256(printed).hexdigest()[:32]
+
+
+digests = [
+    digest(mixed_world, 200, ["leaves no way back", "this early", "long return to", "bypassable via", "out of reach"]),
+    digest(forking_world, 8, ["may leave no way back", "way back opens"]),
+]
+assert digests == ["e090868c99f025bf3d2c9b91fc9aac09", "e2835f2d68824bc948578a9f1daf13fd"], digests
