@@ -1,9 +1,10 @@
 // Follows one player from the start into a pit and back. She has the finds of earlier waves and
 // those that she walks past, and never respawns, so each drop that she takes rules out the others.
 
+import bitset { BitSet }
 import graph
 import ./explore { Exploration }
-import ./world { AreaId, Exit, FindId, World }
+import ./world { AreaId, Exit, FindId, World, bits_of }
 
 // Each fork can double the routes to try, so the search gives up after this many have failed.
 const max_dead_ends = 1000
@@ -20,11 +21,11 @@ pub data Pit {
 
 // Both halves of her trip are traced from the pit, so the way in is traced backward.
 type Leg = way_in | way_out
-type Player { area: AreaId, leg: Leg, keys: Set<FindId> }
+type Player { area: AreaId, leg: Leg, keys: BitSet }
 
 fn Player.can_pass(self, world: World, exit: Exit) -> Bool {
   gate = exit.gate else return true
-  world.gates[gate].key_sets.any(keys => keys.all(key => @keys.has(key)))
+  world.gates[gate].key_sets.any(keys => keys.all(key => @keys.has(Int(key))))
 }
 
 // The areas that are one step on. Either leg ends at home.
@@ -45,27 +46,77 @@ fn Pit.steps(
   }
 }
 
-// The player after each choice of where to pick up more of the wanted keys. She takes all those
-// in a region at once, and never skips a region that she could stop in on her way to another.
-fn Player.choices(
+// Areas that she can walk among freely.
+type Region {
+  area: AreaId,                 // The first of them.
+  keys: BitSet,                 // The wanted keys in any of them.
+  steps: List<(AreaId, Size)>,  // Each area that's one step on, and the position of its region.
+}
+
+// The regions that she can get to with the keys that she has. Each is listed before those beyond
+// it.
+type Outlook {
+  regions: List<Region>,
+  has_home: Bool,
+  gates: List<(Exit, Bool)>,  // Each gate that it depends on, and whether she can pass it.
+}
+
+fn Outlook.holds_for(self, world: World, player: Player) -> Bool {
+  @gates.all(((exit, is_open)) => player.can_pass(world, exit) == is_open)
+}
+
+fn Pit.outlook(
   self,
   world: World,
+  exploration: Exploration,
   wanted: Set<FindId>,
-  ahead: [AreaId],
-  steps: fn(AreaId) -> List<AreaId>,
-) -> List<Player> {
-  edges = ahead.flat_map(from => steps(from).map(to => (from, to)))
-  var choices = List<Player>(), is_past_a_choice = Set<AreaId>()
-  for region in reverse graph.strongly_connected_components(ahead, edges) {
-    found = region
-      .flat_map(area => world.areas[area].finds)
-      .filter(find => wanted.has(find) and not @keys.has(find))
-    if not is_past_a_choice.has(region[0]) {
-      if found.is_empty() { continue }
-      choices.push(Player { area: region[0], leg: @leg, keys: @keys.union(Set.of(found)) })
+  player: Player,
+) -> Outlook {
+  ahead = graph.reachable([player.area], from => @steps(world, exploration, player, from)).keys()
+  edges = ahead.flat_map(from => @steps(world, exploration, player, from).map(to => (from, to)))
+  groups = graph.strongly_connected_components(ahead, edges).reversed()
+  var regions = List<Region>(), region_of = Map<AreaId, Size>()
+  for at, areas in groups {
+    for area in areas { region_of[area] = at }
+    keys = areas.flat_map(area => world.areas[area].finds).filter(find => wanted.has(find))
+    regions.push(Region { area: areas[0], keys: bits_of(keys), steps: [] })
+  }
+
+  for (from, to) in edges { regions[region_of[from]].steps.push((to, region_of[to])) }
+
+  // Her keys don't change the way in.
+  var gates = List<(Exit, Bool)>()
+  for area in ahead {
+    for exit in world.areas[area].exits {
+      if player.leg is :way_out and exit.gate is not none {
+        gates.push((exit, player.can_pass(world, exit)))
+      }
+    }
+  }
+
+  Outlook { regions, has_home: ahead.any(area => @is_home[area]), gates }
+}
+
+// The player after each choice of where to pick up more of the wanted keys. She takes all those
+// in a region at once, and never skips a region that she could stop in on her way to another.
+fn Player.choices(self, regions: [Region]) -> List<Player> {
+  var choices = List<Player>(), is_past_a_choice = BitSet.new(), last_in_view = 0
+  for at, region in regions {
+    if at > last_in_view { break }  // All the rest are past a choice.
+    if not is_past_a_choice.has(Int(region.area)) and not @keys.has_all(region.keys) {
+      var keys = copy @keys
+      keys.add_all(region.keys)
+      choices.push(Player { area: region.area, leg: @leg, keys })
+      is_past_a_choice.add(Int(region.area))
     }
 
-    is_past_a_choice.extend(region.flat_map(steps))
+    hides_the_next = is_past_a_choice.has(Int(region.area))
+    for (area, next) in region.steps {
+      if hides_the_next { is_past_a_choice.add(Int(area)) }
+      if not is_past_a_choice.has(Int(regions[next].area)) {
+        last_in_view = max(last_in_view, next)
+      }
+    }
   }
 
   choices
@@ -79,12 +130,21 @@ pub fn Pit.escape(self, world: World, exploration: Exploration, last: Int) -> Ou
     if @is_home[id] { keys.extend(area.finds.filter(find => wanted.has(find))) }
   }
 
-  var pending: List<Player> = [Player { area: @area, leg: :way_in, keys }], dead_ends = 0
+  var pending: List<Player> = [Player { area: @area, leg: :way_in, keys: bits_of(keys.keys()) }]
+  var dead_ends = 0
+
+  // Many routes pass the same point with the same gates open, so its latest outlook is kept.
+  var outlooks = Map<(AreaId, Leg), Outlook>()
   while pending.pop() is some(player) {
     if dead_ends == max_dead_ends { return :undecided }
-    ahead = graph.reachable([player.area], from => @steps(world, exploration, player, from)).keys()
-    if player.leg is :way_out and ahead.any(area => @is_home[area]) { return :escapes }
-    choices = player.choices(world, wanted, ahead, from => @steps(world, exploration, player, from))
+    point = (player.area, player.leg)
+    if not (outlooks.get(point) is some(known) and known.holds_for(world, player)) {
+      outlooks[point] = @outlook(world, exploration, wanted, player)
+    }
+
+    outlook = outlooks[point]
+    if player.leg is :way_out and outlook.has_home { return :escapes }
+    choices = player.choices(outlook.regions)
     if not choices.is_empty() {
       pending.append(choices)
     } else if player.leg is :way_in {

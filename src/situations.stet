@@ -4,7 +4,7 @@
 
 import bitset { BitSet }
 import unicode
-import ./world { AreaId, Exit, FindId, World }
+import ./world { AreaId, Exit, FindId, World, bits_of }
 
 pub const max_situations = 200_000
 
@@ -36,9 +36,7 @@ fn exits_in_order(world: World, area: AreaId) -> List<Exit> {
 
 fn abilities_by_area(world: World) -> SideTable<AreaId, BitSet> {
   abilities = world.abilities()
-  SideTable.filled_by(world.areas, area => {
-    BitSet.of(area.finds.filter(find => abilities.has(find)).map(find => Size(Int(find))))
-  })
+  SideTable.filled_by(world.areas, area => bits_of(area.finds.filter(find => abilities.has(find))))
 }
 
 pub fn opens(keys: [FindId], held: BitSet) -> Bool { keys.all(key => held.has(Int(key))) }

@@ -1,5 +1,7 @@
 // A game world, as its designer listed it.
 
+import bitset { BitSet }
+
 pub type AreaId = index of World.areas
 pub type FindId = index of World.finds
 pub type GateId = index of World.gates
@@ -47,6 +49,8 @@ pub fn World.gate_ids(self) -> List<GateId> { List.filled_by(@gates.size, at => 
 pub fn World.abilities(self) -> Set<FindId> {
   Set.of(@gates.flat_map(gate => gate.key_sets.flat_map(keys => keys)))
 }
+
+pub fn bits_of(finds: [FindId]) -> BitSet { BitSet.of(finds.map(find => Size(Int(find)))) }
 
 pub fn World.add_drop(edit self, from: AreaId, to: AreaId) { @areas[from].exits.push(Exit { to }) }
 

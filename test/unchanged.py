@@ -45,6 +45,18 @@ def forking_world(dice):
     return [*lines, f"gate Climb: A{count} -> A0 needs {' | '.join([*pairs, route])}"]
 
 
+def steep_world(dice):
+    # Drops lead into the middle of areas that paths join, which changes how many routes are tried.
+    count = 60
+    lines = ["start A0", *(f"area A{at}: K{at}" for at in range(count))]
+    for at in range(1, 3 * count):
+        lower = at if at < count else 1 + dice.below(count - 1)
+        upper = max(0, lower - 1 - dice.below(5))
+        lines.append(f"drop A{upper} -> A{lower}" if dice.below(40) else f"path A{upper} <-> A{lower}")
+    needs = " + ".join(f"K{dice.below(count)}" for _ in range(count))
+    return [*lines, f"gate Climb: A{count - 1} -> A0 needs {needs}"]
+
+
 def digest(make_world, count, notes):
     printed = b""
     for seed in range(count):
@@ -58,5 +70,6 @@ def digest(make_world, count, notes):
 digests = [
     digest(mixed_world, 200, ["leaves no way back", "this early", "long return to", "bypassable via", "out of reach"]),
     digest(forking_world, 8, ["may leave no way back", "way back opens"]),
+    digest(steep_world, 20, ["may leave no way back", "this early"]),
 ]
-assert digests == ["e090868c99f025bf3d2c9b91fc9aac09", "e2835f2d68824bc948578a9f1daf13fd"], digests
+assert digests == ["e090868c99f025bf3d2c9b91fc9aac09", "e2835f2d68824bc948578a9f1daf13fd", "9ce906ca8b65ae9aa36ec3712091f327"], digests
