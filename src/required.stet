@@ -36,16 +36,19 @@ fn spare_from(world: World, found: Situations, spare: [BitSet], at: Size) -> Bit
 // An ability is required if she couldn't finish were it alone taken out of the world.
 pub fn abilities(world: World, found: Situations) -> Set<FindId> {
   steps = graph.Graph.of_u32_lists(found.next)
+  entrances = steps.reversed()
   var spare = List.filled(found.all.size, BitSet.new())
 
+  // allow(slow-guard): The guard looks at a list of one situation.
+  order = steps.postorder([0])
+
   // Each set only grows. Whenever one does, the situations that lead to it are judged again.
-  steps.reversed()
-    .iterate_to_fixed_point(steps.postorder([0]), List.filled(spare.size, true), at => {
-      unused = spare_from(world, found, spare, at)
-      has_grown = not spare[at].has_all(unused)
-      spare[at] = unused
-      has_grown
-    })
+  entrances.iterate_to_fixed_point(order, List.filled(spare.size, true), at => {
+    unused = spare_from(world, found, spare, at)
+    has_grown = not spare[at].has_all(unused)
+    spare[at] = unused
+    has_grown
+  })
 
   world.abilities().filter(ability => not spare[0].has(Int(ability)))
 }

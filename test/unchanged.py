@@ -3,6 +3,7 @@
 # The digests are of what the program printed then, so only a ticket that changes it may change them.
 import hashlib
 import os
+import re
 import subprocess
 
 
@@ -62,7 +63,9 @@ def digest(make_world, count, notes):
     for seed in range(count):
         source = "\n".join(make_world(Dice(seed))).encode()
         result = subprocess.run([os.environ["PROGRAM"]], input=source, capture_output=True, check=True)
-        printed += result.stdout + result.stderr
+
+        # A development build says so when it starts to skip a library's slow checks.
+        printed += result.stdout + re.sub(b"(?m)^note: Testing a `require` .*\n", b"", result.stderr)
     assert all(note.encode() in printed for note in notes)
     return hashlib.sha256(printed).hexdigest()[:32]
 

@@ -1,0 +1,87 @@
+#!/usr/bin/env python3
+# Runs the built program on worlds of a few hundred areas and up to 200,000 situations.
+import os
+import re
+import subprocess
+
+
+def run(lines, *options):
+    """Counts the processor's time and not the clock's, since other scripts run alongside."""
+    before = sum(os.times()[2:4])
+    command = [os.environ["PROGRAM"], *options]
+    result = subprocess.run(command, input="\n".join(lines), capture_output=True, text=True)
+    seconds = sum(os.times()[2:4]) - before
+    assert seconds < 10, f"it took {seconds:.1f} s"
+
+    # A development build says so when it starts to skip a library's slow checks.
+    return result.returncode, result.stdout, re.sub("(?m)^note: Testing a `require` .*\n", "", result.stderr)
+
+
+def charms(count):
+    return " + ".join(f"Charm {at}" for at in range(count))
+
+
+def rooms(count, has_keys=False):
+    """Nine charms lie around the first room, so each room can have 512 situations. Their nooks have 2,304."""
+    lines = ["start R0", f"end R{count - 1}", "area Lost", f"gate Seal: Lost -> R0 needs {charms(9)}"]
+    lines += [f"area R{at}: Key {at}" if has_keys else f"area R{at}" for at in range(count)]
+    return lines + [f"area Nook {at}: Charm {at}\npath R0 <-> Nook {at}" for at in range(9)]
+
+
+def test_the_limit():
+    lines = rooms(386) + [f"path R{at} <-> R{at + 1}" for at in range(385)]
+    lines += ["area Pit", f"gate Lid: R0 -> Pit needs {charms(3)}"]  # With these 64, there are 200,000.
+    code, report, _ = run(lines, "--check")
+    assert code == 3 and report.endswith("""
+never entered: Lost
+softlock: R0 -> Pit
+  walk: R0 -> Nook 0 -> R0 -> Nook 1 -> R0 -> Nook 2 -> R0 -> Pit
+  holding: Charm 0, Charm 1, Charm 2
+"""), report
+    code, chart, warnings = run(lines)
+    assert (code, warnings) == (0, "keys-and-gates: warning: softlock: R0 -> Pit\n")
+    assert ">softlock from R0<" in chart and "#ff7070" in chart and "not checked" not in chart
+
+    lines += ["area Vault", f"gate Lock: R0 -> Vault needs {charms(9)}"]
+    assert run(lines, "--check") == (4, "unknown: too many walks\n", "")
+    code, chart, warnings = run(lines)
+    assert (code, warnings) == (0, "keys-and-gates: warning: the ending was not checked, since there are too many walks\n")
+    assert "not checked" in chart and "#ff7070" not in chart
+
+
+def test_hundreds_of_required_abilities():
+    lines = rooms(380, has_keys=True) + [f"gate Door: R{at} -> R{at + 1} needs Key {at}" for at in range(379)]
+    assert run(lines, "--check") == (0, f"""\
+finish: {" -> ".join(f"R{at}" for at in range(380))}
+required: {", ".join(sorted(f"Key {at}" for at in range(379)))}
+optional: {charms(9).replace(" +", ",")}
+never entered: Lost
+""", "")
+    assert run(lines)[::2] == (0, "")
+
+
+def test_every_room_joined_to_every_other():
+    lines = rooms(300) + [f"path R{first} <-> R{second}" for first in range(300) for second in range(first)]
+    code, report, _ = run(lines, "--check")
+    assert code == 0 and report.startswith("finish: R0 -> R299\noptional: ")
+    assert run(lines)[::2] == (0, "")
+
+
+def test_forking_drops_with_no_way_back():
+    # The climb needs both keys of some fork, so each box's search for a way back tries every route.
+    lines = ["start A0", "end A280", "area A0"]
+    for at in range(1, 7):
+        lines += [f"area A{at}", f"area L{at}: X{at}", f"area R{at}: Y{at}"]
+        lines += [f"drop A{at - 1} -> {side}{at}\ndrop {side}{at} -> A{at}" for side in "LR"]
+    lines += [f"area A{at}: Z{at}\ndrop A{at - 1} -> A{at}" for at in range(7, 281)]
+    lines += [f"gate Climb: A280 -> A0 needs {' | '.join(f'X{at} + Y{at}' for at in range(1, 7))}"]
+    lines += ["area Lost", f"gate Seal: Lost -> A0 needs {' + '.join(f'Z{at}' for at in range(7, 281))}"]
+    code, chart, warnings = run(lines)
+    words = " ".join(re.findall(">([^<]*)</text>", chart))  # A long note is wrapped.
+    assert (code, warnings) == (0, "") and words.count("no way back if entered this early") == 292
+
+
+test_the_limit()
+test_hundreds_of_required_abilities()
+test_every_room_joined_to_every_other()
+test_forking_drops_with_no_way_back()
