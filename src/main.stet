@@ -9,6 +9,7 @@ import ./progression { Progression }
 import ./report
 import ./softlocks { Verdict }
 import ./svg
+import ./walks
 import ./world { World }
 
 // Draws a chart of what unlocks what in a game world, as SVG.
@@ -71,6 +72,8 @@ fn warn_of_verdict(world: World, verdict: Verdict) {
 }
 
 fn check_ending(world: World, out: Path?) -> u8 {
+  claim if succeeds and result == 0 { walks.is_always_finishable(world) }
+
   if world.end is none {
     fail parse.Mistake {
       line: none,

@@ -3,6 +3,7 @@
 import ./required
 import ./situations { Situations, name_order }
 import ./softlocks
+import ./walks { AnyWalk, can_finish, has_finished, is_always_finishable, is_fatal, is_walk }
 import ./world { AreaId, FindId, World }
 
 // A walk whose last step is a softlock, and her abilities after it.
@@ -19,23 +20,70 @@ pub data Findings {
 
 pub type Report = checked(Findings) | too_many_walks
 
+// One player can take every walk that's listed. The finish gets to the ending, or else no walk
+// does.
+spec fn Findings.has_true_finish(self, world: World) -> Bool {
+  walk = @finish else return not can_finish(world, [world.start])
+  is_walk(world, walk) and has_finished(world, walk)
+}
+
+// Each fatal walk that's listed is one, and no other ends with a step that isn't listed.
+spec fn Findings.has_true_softlocks(self, world: World) -> Bool {
+  (every fatal in @fatal_walks { is_fatal(world, fatal.walk) }) and every walk: AnyWalk {
+    if is_fatal(world, walk.areas) {
+      any fatal in @fatal_walks { end_alike(fatal.walk, walk.areas) }
+    }
+  }
+}
+
+spec fn end_alike(first: [AreaId], second: [AreaId]) -> Bool {
+  first.size >= 2
+    and second.size >= 2
+    and first[first.size - 2] == second[second.size - 2]
+    and first[first.size - 1] == second[second.size - 1]
+}
+
 fn never_entered(world: World, found: Situations) -> List<AreaId> {
   entered = Set.of(found.all.map(situation => situation.area))
   world.area_ids().filter(area => not entered.has(area))
 }
 
-pub fn check(world: World, limit: Int = situations.max_situations) -> Report {
+pub fn check(world: World, limit: u32 = situations.max_situations) -> Report {
+  claim if result is :checked(findings) {
+    findings.has_true_finish(world) and findings.has_true_softlocks(world)
+  }
+
+  claim if result is :checked(_) { (result.exit_code() == 0) == is_always_finishable(world) }
+
   found = situations.search(world, limit) else return :too_many_walks
-  finish = softlocks.finish(world, found)
-    else return :checked(Findings { never_entered: never_entered(world, found) })
+  finish = softlocks.finish(world, found) else {
+    prove every walk: AnyWalk { not is_fatal(world, walk.areas) } by {
+      if is_fatal(world, walk.areas) {
+        softlocks.finishes_from_the_start(world, walk.areas[..walk.areas.size - 1])
+      }
+    }
+
+    prove is_walk(world, AnyWalk { areas: [world.start] }.areas)
+    return :checked(Findings { never_entered: never_entered(world, found) })
+  }
+
+  best = found.walk_to(world, finish)
+  fatal_steps = softlocks.find(world, found)
+  proof softlocks.finishes_from_the_start(world, best)
+  prove every walk: AnyWalk {
+    if fatal_steps.is_empty() and is_walk(world, walk.areas) { can_finish(world, walk.areas) }
+  } by {
+    softlocks.hope_is_kept(world, walk.areas)
+  }
+
   needed = required.abilities(world, found)
   :checked(Findings {
-    finish: found.walk_to(finish),
+    finish: best,
     required: needed.keys(),
     optional: world.abilities().difference(needed).keys(),
     never_entered: never_entered(world, found),
-    fatal_walks: softlocks.find(world, found).map(softlock => FatalWalk {
-      walk: softlock.walk(found),
+    fatal_walks: fatal_steps.map(softlock => FatalWalk {
+      walk: softlock.walk(world, found),
       holding: found.all[softlock.after].held.list().map(find => FindId(find)),
     }),
   })

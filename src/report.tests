@@ -2,7 +2,7 @@ import ./model { Sketch }
 import ./parse { read_world }
 import ./player { random_game }
 
-fn report_on(source: Str, limit: Int = situations.max_situations) -> (u8, Text) {
+fn report_on(source: Str, limit: u32 = situations.max_situations) -> (u8, Text) {
   world = read_world(source)
   report = check(world, limit)
   (report.exit_code(), report.written(world))

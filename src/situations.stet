@@ -2,8 +2,12 @@
 // next depends only on her situation, which is where she is and what she holds, so each is visited
 // once.
 
+part proofs/situations
+
 import bitset { BitSet }
 import unicode
+import ./reach { exits_of, finds_of, key_sets_of }
+import ./walks { can_step, can_use, has_taken, is_walk }
 import ./world { AreaId, Exit, FindId, World, bits_of }
 
 pub const max_situations = 200_000
@@ -30,11 +34,15 @@ type Numbers = SideTable<AreaId, Map<List<u64>, Size>>
 pub fn name_order(name: Str) -> Text { unicode.lower(name) }
 
 fn exits_in_order(world: World, area: AreaId) -> List<Exit> {
+  claim lists_exits(world, area, result)
+
   if world.end == area { return [] }
   world.areas[area].exits.sorted_by(exit => name_order(world.areas[exit.to].name))
 }
 
 fn abilities_by_area(world: World) -> SideTable<AreaId, BitSet> {
+  claim lists_keys(world, result)
+
   abilities = world.abilities()
   SideTable.filled_by(world.areas, area => bits_of(area.finds.filter(find => abilities.has(find))))
 }
@@ -42,56 +50,98 @@ fn abilities_by_area(world: World) -> SideTable<AreaId, BitSet> {
 pub fn opens(keys: [FindId], held: BitSet) -> Bool { keys.all(key => held.has(Int(key))) }
 
 fn can_pass(world: World, exit: Exit, held: BitSet) -> Bool {
+  claim result == is_open(world, exit, held)
+
   gate = exit.gate else return true
   world.gates[gate].key_sets.any(keys => opens(keys, held))
 }
 
 // Adds the situation if it's new.
-fn Situations.number_of(edit self, edit numbers: Numbers, situation: Situation) -> Size {
+fn number_of(edit all: List<Situation>, edit numbers: Numbers, situation: Situation) -> Size {
+  proved require are_numbered(all, numbers)
+  claim are_numbered(all, numbers), all == old all or all == old all + [situation]
+  claim result < all.size and all[result].area == situation.area
+  claim every find: Int { all[result].held.has(find) == situation.held.has(find) }
+
   if numbers[situation.area].get(situation.held.key()) is some(known) { return known }
-  numbers[situation.area][situation.held.key()] = @all.size
-  @all.push(situation)
-  @all.size - 1
+  numbers[situation.area][situation.held.key()] = all.size
+  all.push(situation)
+  all.size - 1
+}
+
+// Returns where each exit takes her from a situation.
+fn try_exits(
+  edit all: List<Situation>,
+  edit numbers: Numbers,
+  world: World,
+  found_in: SideTable<AreaId, BitSet>,
+  from: Size,
+  exits: [Exit],
+) -> List<u32> {
+  proved require from < all.size,
+    lists_exits(world, all[from].area, exits),
+    lists_keys(world, found_in)
+  proved require are_numbered(all, numbers), are_reached(world, all)
+  claim (old all).is_prefix_of(all), are_numbered(all, numbers), are_reached(world, all)
+  claim are_all_steps(world, all, from, result)
+
+  held = copy all[from].held
+  var next = List<u32>()
+  for at, exit in exits {
+    invariant (old all).is_prefix_of(all), are_numbered(all, numbers), are_reached(world, all)
+    invariant are_steps(world, all, from, next), cover(world, all, from, next, exits[..at])
+
+    if can_pass(world, exit, held) {
+      var after = Situation { area: exit.to, held, before: from }
+      after.held.add_all(found_in[exit.to])
+      next.push(u32(number_of(edit all, edit numbers, after)))
+    } else {
+      next.push(u32(from))
+    }
+  }
+
+  next
 }
 
 // Searches breadth first, and tries exits in the order of their names, so the first walk that comes
 // to a situation is its best. Returns none if there are more situations than the limit.
-pub fn search(world: World, limit: Int = max_situations) -> Situations? {
+pub fn search(world: World, limit: u32 = max_situations) -> Situations? {
+  claim if result is some(found) { found.are_exact(world) }
+
   found_in = abilities_by_area(world)
   exits = SideTable<AreaId, List<Exit>>.filled_by(world.area_ids(), id => exits_in_order(world, id))
-  var found = Situations { exits, all: [], next: [] }
+  var all = List<Situation>()
+  var next = List<List<u32>>()
   var numbers = Numbers.filled(world.areas, Map())
   start = Situation { area: world.start, held: found_in[world.start], before: none }
-  _ = found.number_of(edit numbers, start)
+  _ = number_of(edit all, edit numbers, start)
 
-  while found.next.size < found.all.size {
-    if found.all.size > limit { return none }
-    from = found.next.size
-    Situation { area, held, .. } = copy found.all[from]
-    var next = List<u32>()
-    for exit in exits[area] {
-      if can_pass(world, exit, held) {
-        var after = Situation { area: exit.to, held, before: from }
-        after.held.add_all(found_in[exit.to])
-        next.push(u32(found.number_of(edit numbers, after)))
-      } else {
-        next.push(u32(from))
-      }
-    }
+  while next.size < all.size {
+    invariant next.size <= all.size, next.size <= limit, all.size > 0, all[0] == start
+    invariant are_numbered(all, numbers), are_reached(world, all), are_linked(world, all, next)
 
-    found.next.push(next)
+    if all.size > limit { return none }
+    from = next.size
+    area = all[from].area
+    next.push(try_exits(edit all, edit numbers, world, found_in, from, exits[area]))
   }
 
-  found
+  Situations { exits, all, next }
 }
 
 // The areas of the best walk to a situation, from the start.
-pub fn Situations.walk_to(self, last: Size) -> List<AreaId> {
-  var walk: List<AreaId> = [@all[last].area], at = last
+pub fn Situations.walk_to(self, world: World, last: Size) -> List<AreaId> {
+  proved require @are_exact(world)
+  claim last < @all.size and is_walk(world, result) and @all[last].describes(world, result)
+
+  var backward = List<AreaId>(), at = last
   while @all[at].before is some(before) {
-    walk.push(@all[before].area)
+    invariant walk_of(@all, last) == walk_of(@all, at) + backward.reversed()
+
+    backward.push(@all[at].area)
     at = before
   }
 
-  walk.reversed()
+  proof best_walk_is_real(world, @all, last)
+  [@all[at].area] + backward.reversed()
 }

@@ -5,7 +5,7 @@ fn best_walks_in(source: Str) -> List<Walk> {
   world = read_world(source)
   found = search(world) else panic("it's a small world")
   List.filled_by(found.all.size, at => Walk {
-    areas: found.walk_to(at).map(area => world.areas[area].name),
+    areas: found.walk_to(world, at).map(area => world.areas[area].name),
   })
 }
 
@@ -36,7 +36,7 @@ test "only an ability makes a new situation, and no walk goes past the ending" {
 
 test "the search gives up only beyond its limit" {
   limit = each(1..9)
-  expect (search(read_world(hall), limit) is none) == (limit < 6)
+  expect (search(read_world(hall), u32(limit)) is none) == (limit < 6)
 }
 
 test "the situations and their best walks are the model's" (seed: u64) {

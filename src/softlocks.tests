@@ -4,8 +4,9 @@ import ./player { Walk, random_game }
 fn fatal_walks_in(source: Str) -> List<Walk> {
   world = read_world(source)
   found = situations.search(world) else panic("it's a small world")
-  find(world, found)
-    .map(softlock => Walk { areas: softlock.walk(found).map(area => world.areas[area].name) })
+  find(world, found).map(softlock => Walk {
+    areas: softlock.walk(world, found).map(area => world.areas[area].name),
+  })
 }
 
 const pit = """
