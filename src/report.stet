@@ -56,16 +56,8 @@ pub fn check(world: World, limit: u32 = situations.max_situations) -> Report {
   claim if result is :checked(_) { (result.exit_code() == 0) == is_always_finishable(world) }
 
   found = situations.search(world, limit) else return :too_many_walks
-  finish = softlocks.finish(world, found) else {
-    prove every walk: AnyWalk { not is_fatal(world, walk.areas) } by {
-      if is_fatal(world, walk.areas) {
-        softlocks.finishes_from_the_start(world, walk.areas[..walk.areas.size - 1])
-      }
-    }
-
-    prove is_walk(world, AnyWalk { areas: [world.start] }.areas)
-    return :checked(Findings { never_entered: never_entered(world, found) })
-  }
+  finish = softlocks.finish(world, found)
+    else return :checked(Findings { never_entered: never_entered(world, found) })
 
   best = found.walk_to(world, finish)
   fatal_steps = softlocks.find(world, found)

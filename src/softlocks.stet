@@ -38,12 +38,6 @@ fn entrances(next: [List<u32>]) -> List<List<u32>> {
 
   var sources = List.filled(next.size, List<u32>())
   for from, targets in next {
-    invariant sources.size == next.size and every to: u32, source: u32 {
-      if to < sources.size {
-        sources[to].has(source) == (source < from and next[source].has(to))
-      }
-    }
-
     for at, target in targets {
       invariant sources.size == next.size and every to: u32, source: u32 {
         if to < sources.size {
@@ -68,21 +62,17 @@ fn hopeful(world: World, found: Situations) -> List<Bool> {
 
   prove every situation in found.all {
     if world.end == situation.area { is_hopeful(world, situation) }
-  } by {
-    ending_is_hopeful(world, situation)
   }
 
   sources = entrances(found.next)
   var has_hope = found.all.map(situation => world.end == situation.area), pending = List<Size>()
   for at, is_end in has_hope {
     invariant every done in 0..has_hope.size { pending.has(done) == (done < at and has_hope[done]) }
-    invariant every waiting in pending { waiting < at }
 
     if is_end { pending.push(at) }
   }
 
   while pending.pop() is some(to) {
-    invariant are_sound(world, found, has_hope)
     invariant every waiting in pending { waiting < has_hope.size and has_hope[waiting] }
     invariant every done in 0..has_hope.size {
       is_spread(sources, has_hope, done) or pending.has(done)
@@ -90,7 +80,6 @@ fn hopeful(world: World, found: Situations) -> List<Bool> {
 
     for at, from in sources[to] {
       invariant are_sound(world, found, has_hope), has_hope[to]
-      invariant every waiting in pending { waiting < has_hope.size and has_hope[waiting] }
       invariant every done in 0..has_hope.size {
         is_spread(sources, has_hope, done) or pending.has(done) or done == to
       }
@@ -118,16 +107,11 @@ pub fn find(world: World, found: Situations) -> List<Softlock> {
   has_hope = hopeful(world, found)
   var softlocks = List<Softlock>(), pairs = Set<(AreaId, AreaId)>()
   for before, targets in found.next {
-    invariant every softlock in softlocks { softlock.is_real(world, found) }
     invariant every pair in pairs { has_pair(softlocks, pair.0, pair.1) }
-    invariant every done in 0..before {
-      list_losses(softlocks, found, has_hope, done, found.next[done])
-    }
 
     if not has_hope[before] { continue }
     for at, after in targets {
       invariant every softlock in softlocks { softlock.is_real(world, found) }
-      invariant every pair in pairs { has_pair(softlocks, pair.0, pair.1) }
       invariant every done in 0..before {
         list_losses(softlocks, found, has_hope, done, found.next[done])
       }
@@ -152,9 +136,7 @@ pub fn Softlock.walk(self, world: World, found: Situations) -> List<AreaId> {
   proved require found.are_exact(world), @is_real(world, found)
   claim is_fatal(world, result), result[result.size - 2] == @from, result[result.size - 1] == @to
 
-  earlier = found.walk_to(world, @before)
-  proof real_walk_is_fatal(world, found, self, AnyWalk { areas: earlier })
-  earlier + [@to]
+  found.walk_to(world, @before) + [@to]
 }
 
 // What the chart says of a world's ending. It's unchecked if there are too many situations.

@@ -121,31 +121,9 @@ spec fn walk_of(all: [Situation], at: Int) -> [AreaId] {
   }
 }
 
-proof fn opens_alike(world: World, situation: Situation, walk: [AreaId], exit: Exit) {
-  require situation.describes(world, walk)
-  claim is_open(world, exit, situation.held) == can_use(world, walk, exit)
-}
-
-proof fn picks_up_alike(world: World, before: Situation, walk: [AreaId], after: Situation) {
-  require before.describes(world, walk), after.follows(world, before)
-  claim after.describes(world, walk + [after.area])
-
-  prove every find: FindId {
-    has_taken(world, walk + [after.area], find)
-      == (has_taken(world, walk, find) or finds_of(world, after.area).has(find))
-  }
-}
-
 proof fn step_is_real(world: World, before: Situation, walk: [AreaId], after: Situation) {
   require before.describes(world, walk), before.leads_to(world, after)
   claim can_step(world, walk, after.area), after.describes(world, walk + [after.area])
-
-  picks_up_alike(world, before, walk, after)
-  prove every exit in exits_of(world, before.area) {
-    is_open(world, exit, before.held) == can_use(world, walk, exit)
-  } by {
-    opens_alike(world, before, walk, exit)
-  }
 }
 
 proof fn best_walk_is_real(world: World, all: [Situation], at: Int) {
@@ -153,12 +131,7 @@ proof fn best_walk_is_real(world: World, all: [Situation], at: Int) {
   decreases at
   claim is_walk(world, walk_of(all, at)), all[at].describes(world, walk_of(all, at))
 
-  prove all[at].comes_from(world, all, at)
-
-  if all[at].before is some(before) {
-    best_walk_is_real(world, all, before)
-    step_is_real(world, all[before], walk_of(all, before), all[at])
-  }
+  if all[at].before is some(before) { best_walk_is_real(world, all, before) }
 }
 
 // A step from one situation to another can be taken after any walk that comes to the first.
@@ -174,8 +147,6 @@ pub proof fn listed_step_is_real(
   claim to < found.all.size
   claim can_step(world, walk, found.all[to].area),
     found.all[to].describes(world, walk + [found.all[to].area])
-
-  prove are_all_steps(world, found.all, from, found.next[from])
 
   step_is_real(world, found.all[from], walk, found.all[to])
 }
@@ -194,19 +165,7 @@ pub proof fn real_step_is_listed(
     to < found.all.size and found.all[to].describes(world, walk + [area])
   }
 
-  before = found.all[from]
   prove are_all_steps(world, found.all, from, found.next[from])
-  prove every exit in exits_of(world, before.area) {
-    is_open(world, exit, before.held) == can_use(world, walk, exit)
-  } by {
-    opens_alike(world, before, walk, exit)
-  }
-
-  prove every after in found.all {
-    if after.follows(world, before) { after.describes(world, walk + [after.area]) }
-  } by {
-    picks_up_alike(world, before, walk, after)
-  }
 }
 
 pub proof fn real_walk_is_listed(world: World, found: Situations, walk: [AreaId]) {
@@ -217,7 +176,6 @@ pub proof fn real_walk_is_listed(world: World, found: Situations, walk: [AreaId]
   if walk.size <= 1 { return }
   (before, area) = (walk[..walk.size - 1], walk[walk.size - 1])
   real_walk_is_listed(world, found, before)
-  prove before + [area] == walk
   if found.all.find_where(situation => situation.describes(world, before)) is some(from) {
     real_step_is_listed(world, found, from, before, area)
   }

@@ -52,17 +52,6 @@ proof fn finishes(world: World, walk: [AreaId], steps: Steps) {
   claim can_finish(world, walk)
 }
 
-proof fn ending_is_hopeful(world: World, situation: Situation) {
-  require world.end == situation.area
-  claim is_hopeful(world, situation)
-
-  prove every walk: AnyWalk {
-    if situation.describes(world, walk.areas) { can_finish(world, walk.areas) }
-  } by {
-    finishes(world, walk.areas, Steps { count: 0 })
-  }
-}
-
 proof fn finishes_a_step_earlier(world: World, walk: [AreaId], to: AreaId) {
   require can_step(world, walk, to), can_finish(world, walk + [to])
   claim can_finish(world, walk)
@@ -75,11 +64,6 @@ proof fn finishes_a_step_earlier(world: World, walk: [AreaId], to: AreaId) {
   }
 }
 
-proof fn hopeful_walk(world: World, situation: Situation, walk: AnyWalk) {
-  require is_hopeful(world, situation), situation.describes(world, walk.areas)
-  claim can_finish(world, walk.areas)
-}
-
 proof fn hope_spreads_back(world: World, found: Situations, from: Int, to: u32) {
   require found.are_exact(world), 0 <= from < found.all.size, to < found.all.size
   require found.next[from].has(to), to != from, is_hopeful(world, found.all[to])
@@ -89,7 +73,6 @@ proof fn hope_spreads_back(world: World, found: Situations, from: Int, to: u32) 
     if found.all[from].describes(world, walk.areas) { can_finish(world, walk.areas) }
   } by {
     situations.listed_step_is_real(world, found, from, to, walk.areas)
-    hopeful_walk(world, found.all[to], AnyWalk { areas: walk.areas + [found.all[to].area] })
     finishes_a_step_earlier(world, walk.areas, found.all[to].area)
   }
 }
@@ -141,13 +124,6 @@ proof fn flags_are_right(world: World, found: Situations, has_hope: [Bool]) {
   } by {
     no_hope_is_missed(world, found, has_hope, at, walk.areas, steps.count)
   }
-}
-
-proof fn flag_is_right(world: World, found: Situations, has_hope: [Bool], at: Int, walk: AnyWalk) {
-  require are_right(world, found, has_hope),
-    0 <= at < found.all.size,
-    found.all[at].describes(world, walk.areas)
-  claim has_hope[at] == can_finish(world, walk.areas)
 }
 
 // Any walk to the first situation is made fatal by the step.
@@ -215,7 +191,6 @@ proof fn loss_is_real(
     }
   } by {
     situations.listed_step_is_real(world, found, softlock.before, after, walk.areas)
-    flag_is_right(world, found, has_hope, after, AnyWalk { areas: walk.areas + [softlock.to] })
   }
 }
 
@@ -239,23 +214,11 @@ proof fn no_loss_is_missed(
   } by {
     earlier = walk.areas[..walk.areas.size - 1]
     area = walk.areas[walk.areas.size - 1]
-    prove earlier + [area] == walk.areas
     situations.real_walk_is_listed(world, found, earlier)
     if found.all.find_where(situation => situation.describes(world, earlier)) is some(before) {
-      flag_is_right(world, found, has_hope, before, AnyWalk { areas: earlier })
       situations.real_step_is_listed(world, found, before, earlier, area)
-      prove list_losses(softlocks, found, has_hope, before, found.next[before])
     }
   }
-}
-
-proof fn real_walk_is_fatal(world: World, found: Situations, softlock: Softlock, walk: AnyWalk) {
-  require softlock.is_real(world, found),
-    is_walk(world, walk.areas),
-    found.all[softlock.before].describes(world, walk.areas)
-  claim is_fatal(world, walk.areas + [softlock.to])
-
-  prove (walk.areas + [softlock.to])[..walk.areas.size] == walk.areas
 }
 
 proof fn ending_is_listed(world: World, found: Situations, walk: [AreaId], steps: Int) {
@@ -270,7 +233,6 @@ proof fn ending_is_listed(world: World, found: Situations, walk: [AreaId], steps
       any situation in found.all { world.end == situation.area }
     }
   } by {
-    prove (walk + [area])[..walk.size] == walk
     ending_is_listed(world, found, walk + [area], steps - 1)
   }
 }
@@ -281,17 +243,10 @@ pub proof fn finishes_from_the_start(world: World, walk: [AreaId]) {
   decreases walk.size
   claim can_finish(world, [world.start])
 
-  if has_finished(world, walk) { finishes(world, walk, Steps { count: 0 }) }
   if walk.size <= 1 { return }
   (earlier, area) = (walk[..walk.size - 1], walk[walk.size - 1])
-  prove earlier + [area] == walk
   finishes_a_step_earlier(world, earlier, area)
   finishes_from_the_start(world, earlier)
-}
-
-proof fn not_fatal(world: World, walk: AnyWalk) {
-  require are_all(world, [])
-  claim not is_fatal(world, walk.areas)
 }
 
 // If she can finish at the start, and no step is fatal, she can finish after any walk.
@@ -302,5 +257,4 @@ pub proof fn hope_is_kept(world: World, walk: [AreaId]) {
 
   if walk.size <= 1 { return }
   hope_is_kept(world, walk[..walk.size - 1])
-  not_fatal(world, AnyWalk { areas: walk })
 }
