@@ -48,18 +48,21 @@ def test_arrow_between_hebrew_names():
 def test_no_name_reorders_the_words_around_it():
     controls = [*range(0x202A, 0x202F), *range(0x2066, 0x206A), 0x200F, 0x061C]
     stems = ["שער", "باب", "ދޮރު", "ﭏ", "ﺏ", "xש", "שx", "門", *(f"x{chr(control)}x" for control in controls)]
-    lines = ["start Hub", "area Hub: Key"]
+    lines = ["start Hub", "area Hub: Key", "end שער009", "area שער009", "path Hub <-> שער009"]
     for number, stem in enumerate(stems):
         # Between them, these have every caption and note that holds a name.
-        a, b, pit, lost, key, spare, door = [f"{stem}{number:02}{role}" for role in range(7)]
+        a, b, pit, lost, key, spare, door, bog, mire = [f"{stem}{number:02}{role}" for role in range(9)]
         lines += [f"area {a}", f"area {b}", f"area {pit}", f"area {lost}: {key}, {spare}", f"drop Hub -> {a}"]
         lines += [f"path {a} <-> {b}", f"drop {b} -> {pit}", f"gate Up: {pit} <-> Hub needs Key"]
         lines += [f"gate Down: {lost} -> {a} needs Key", f"gate Shut: {a} -> {lost} needs {key} + {spare}"]
         lines += [f"area Far{number}", *(f"gate {door}: {a} -> Far{number} needs Key" for _ in range(2))]
+        lines += [f"area {bog}", f"area {mire}", f"drop {a} -> {bog}", f"path {bog} <-> {mire}"]
 
     visible = [re.escape("".join(char for char in stem if unicodedata.category(char) != "Cf")) for stem in stems]
     name_or_letter = re.compile(f"(?:{'|'.join(visible)})[0-9]{{3}}|[^ ]")
-    for text in view("\n".join(lines)):
+    texts = view("\n".join(lines))
+    assert any("softlock from" in text["words"] for text in texts)
+    for text in texts:
         letters = [(char, x) for char, x in zip(text["words"], text["xs"]) if unicodedata.category(char) != "Cf"]
         parts = name_or_letter.finditer("".join(char for char, _ in letters))
         spans = [[x for _, x in letters[part.start():part.end()]] for part in parts]
