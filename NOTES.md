@@ -1,7 +1,10 @@
 # Notes
 
 ## Open questions
-None.
+- **Does the ten-second limit cover a chart with thousands of gates?** `--check` meets it, but the
+  chart explores the world again for each gate, as it did before. README.md has the times.
+- **Does "no red" in a chart that's not checked include the unreachable panel?** We take it
+  literally, so that panel and its notes are gray there.
 
 ## Rules that must always hold
 1. A gate never appears above the abilities used to open it.
@@ -35,8 +38,7 @@ None.
   the report's order. The exit code is still 0.
 - A softlock leads into the box that has its second area, even if its first is in that box too. A box
   of several areas says which one it leads into. Red wins over the ending's bright outline.
-- The limit of 200,000 situations counts those at the ending, and one more is "too many walks". A
-  chart that's "not checked" has no red anywhere, so its unreachable panel is gray.
+- The limit of 200,000 situations counts those at the ending, and one more is "too many walks".
 - An ability that she can never pick up is optional, if the game can be finished.
 - Only drops between two boxes of the same wave are drawn.
 - These are mistakes: a gate that needs something no area holds, an area that's unknown or listed

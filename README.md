@@ -37,7 +37,8 @@ assume that she can go back to any area that she has reached, as with a respawn.
 
 - **Rounded boxes** are a wave's new areas, merged where they're freely connected with no gate
   between them. Colored finds are abilities. A box that's cut off by a drop says when its way back
-  opens, or is red if there's none that one player can walk without a respawn.
+  opens, or that there's none that one player can walk without a respawn. That makes it red, in a
+  world without an ending.
 - **Gates** hang beneath the abilities that open them. A gray key isn't used, since its key set is
   complete too late, or the gate never opens. A gate with no line below it leads nowhere new.
 - **Dashed gates** are bypassable: both sides can still be reached if that one gate is walled up.
@@ -46,10 +47,10 @@ assume that she can go back to any area that she has reached, as with a respawn.
   freely connected with the start.
 - **The hatched panel** has the gates that never open, and the areas and finds that are out of reach.
 
-**In a world with an ending,** its box is marked like the start's, and red means something else. A box
-is red exactly when a softlock leads into it, and says from where. Each softlock gets a warning, and
-a missing way back doesn't. If no walk gets to the ending, the heading and a warning say "can't be
-finished". The exit code is still 0. The next section defines these words.
+**In a world with an ending,** its box is marked like the start's, and red means something else. A
+box is red exactly when a softlock leads into it, and says from where. Each softlock gets a warning,
+and a missing way back doesn't. If no walk gets to the ending, the heading and a warning say "can't
+be finished". The exit code is still 0. The next section defines these words.
 
 ## Checking the ending
 
@@ -77,12 +78,15 @@ She takes every find in each area that she's in, and stops when she enters the e
 - A `softlock` is a step such that, on some walk, she could still finish before it and can't after
   it. Each pair of areas is listed once, with the best such walk and her abilities after it.
 
-Names are ordered by their lowercase forms, and a line whose list is empty is left out. It exits with
-0 if the game can be finished and has no softlock, and otherwise with 3.
+Names are ordered by their lowercase forms, and a line whose list is empty is left out. It exits
+with 0 if the game can be finished and has no softlock, and otherwise with 3.
 
 **The limit.** A *situation* is an area together with the abilities that she holds there. If she can
 be in more than 200,000, the report is only `unknown: too many walks`, and it exits with 4. The
-chart then has no red, and says "not checked" in its heading and a warning. Each ability that she's free to take or leave can double the number, so 300 areas allow about 9 of those.
+chart then has no red, and says "not checked" in its heading and a warning. Each ability that she's
+free to take or leave can double the number, so 300 areas allow about 9 of those. Within the limit,
+a few hundred areas are checked in under a second, or in 4 s and 1 GB if each is joined to every
+other.
 
 ## What's proved, and what's tested
 
@@ -101,11 +105,21 @@ with respawns allowed.
 - Each area belongs to exactly one box, in the earliest wave that can reach it, and each box has one
   card. That's claimed in src/progression.stet and src/chart.stet.
 
+**Proved,** of the report, whenever it doesn't give up. src/report.stet states these, and
+src/walks.stet defines a walk.
+
+- One player can take each walk in it, step by step. `finish` gets to the ending, and is `impossible`
+  only if no walk does.
+- On each softlock's walk, she could still finish before the last step and can't after it. No
+  softlock is left out.
+- The exit code is 0 exactly when no walk leaves her unable to finish.
+
 **Where the proofs stop.** They begin with the world as it was read, and end at `plan` in
-src/svg.stet, before any SVG is written. They know a find by its label and a note by its color, and
-say nothing of a card's other words, such as the names of its areas. They take a card's height from
-the code that measures it, and take it on trust that the reader gave each area the exits that its
-gates, paths and drops describe.
+src/svg.stet and `check` in src/report.stet, before any SVG or text is written. They don't say when
+the search gives up, or which boxes are red. They know a find by its label and a note by its color,
+and say nothing of a card's other words, such as the names of its areas. They take a card's height
+from the code that measures it, and take it on trust that the reader gave each area the exits that
+its gates, paths and drops describe.
 
 **Only tested.** On random worlds, and on a fixed set that has every kind of note, tests read the
 finished SVG back and compare it with a slow model. That covers:
@@ -117,6 +131,13 @@ finished SVG back and compare it with a slow model. That covers:
 - each gate's sides and keys, and which boxes each line joins, with which pen
 - the counts in the heading and the margin
 - that boxes stay on the page and clear of each other and of the lines
+- in a world with an ending, its mark, the red boxes and their notes, the heading and the warnings
+
+The whole report is compared with a slow model too. Only that, with examples, checks that each walk
+is the best, the order of the lines, and `required`, `optional`, `never entered` and `holding`. A
+script tries 200,000 situations and one more, and times the largest worlds. Another checks that 228
+worlds without an ending get the same charts and warnings as before there were endings, byte for
+byte.
 
 Reading a world, its mistakes, saving the chart and odd names are tested by examples. Where
 Chromium is installed, a script checks that Latin, Greek and Cyrillic names stay in their boxes, and
@@ -125,6 +146,8 @@ so a name can still stick out in a wider font, or if it has unusually wide symbo
 
 **Checked on every run.** Each line runs downward, or else the command stops with no chart.
 
-A world of 1,000 areas takes about 0.1 s, and one of 10,000 about 10 s. A thousand gates in a single
-chain take up to 5 s. The slowest case is a run of drops with a needed ability on each: 300 of them
-take about 1 s, and 1,000 nearly a minute. If each drop also forks, 300 can take 20 s.
+The chart of a world of 1,000 areas takes about 0.1 s, and one of 10,000 about 10 s. A thousand
+gates in a single chain take up to 5 s. The slowest case is a run of drops with a needed ability on
+each: 300 of them take about 1 s, and 1,000 nearly a minute. If each drop also forks, 300 can take
+17 s. Thousands of gates are slow too: 3,000 among 300 areas take 6 s, and 10,000 over a minute.
+`--check` has none of these costs.
