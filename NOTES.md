@@ -1,10 +1,9 @@
 # Notes
 
 ## Open questions
-- **Does the ten-second limit cover a chart with thousands of gates?** `--check` meets it, but the
-  chart explores the world again for each gate, as it did before. README.md has the times.
-- **Does "no red" in a chart that's not checked include the unreachable panel?** We take it
-  literally, so that panel and its notes are gray there.
+- **Should `--list` repeat a find that several areas hold?** The ticket gives each area "the finds
+  that it holds", but rule 2 says that each find appears once. We keep the rule, so the find is
+  listed only where the picture has it. Moving a spare copy may then leave the list as it was.
 
 ## Rules that must always hold
 1. A gate never appears above the abilities used to open it.
@@ -17,6 +16,8 @@
 8. One player can take every walk that's printed, step by step.
 9. If `--check` exits with 0, no walk leaves her unable to finish.
 10. A world without an ending gets the same chart and warnings as it did before there were endings.
+11. The list and the picture agree on the wave of every area and every gate.
+12. Without `--list`, every answer is as it was before there was a list.
 
 ## Other rules
 - The waves and "bypassable" assume respawns, and go on past the ending. Walks do neither, so
@@ -29,7 +30,9 @@
 - A gate that never opens is bypassable only if both of its sides are reached.
 - A gate hangs beneath every key set that's complete when it opens, and not only the first.
 - A gate that leads nowhere new is never a long return.
-- A find that several areas list is one find. If it's out of reach, it's drawn in the first of them.
+- A find that several areas list is one find. It's drawn and listed in the one that the exploration
+  enters first, or if it's out of reach, in the first of them.
+- In the list, gates whose names differ only in case keep the world's order, and their own spellings.
 - A way back counts if one walk from the start to the box and back, with no respawn, passes all the
   keys that it needs, apart from those of earlier waves. Its wave is the first that allows such a
   walk. If there's none, the box says "no way back if entered this early".
@@ -39,6 +42,9 @@
 - A softlock leads into the box that has its second area, even if its first is in that box too. A box
   of several areas says which one it leads into. Red wins over the ending's bright outline.
 - The limit of 200,000 situations counts those at the ending, and one more is "too many walks".
+- A chart that's "not checked" has no red anywhere, so its unreachable panel is gray.
+- A few hundred areas with up to 200,000 situations are answered within ten seconds. That doesn't
+  cover a picture with thousands of gates.
 - An ability that she can never pick up is optional, if the game can be finished.
 - Only drops between two boxes of the same wave are drawn.
 - These are mistakes: a gate that needs something no area holds, an area that's unknown or listed
