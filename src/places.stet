@@ -93,7 +93,7 @@ fn group_areas(world: World, exploration: Exploration, regions: Regions) -> List
 }
 
 // Where a find is picked up, or else the first area that holds it.
-fn home_of(world: World, exploration: Exploration, find: FindId) -> AreaId {
+pub fn home_of(world: World, exploration: Exploration, find: FindId) -> AreaId {
   proved require exploration.has_right_pickups(world)
   claim finds_of(world, result).has(find)
   claim exploration.visit_of(result)?.wave == exploration.pickup_of(find)?.wave
