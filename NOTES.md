@@ -17,7 +17,7 @@
 9. If `--check` exits with 0, no walk leaves her unable to finish.
 10. A world without an ending gets the same chart and warnings as it did before there were endings.
 11. The list and the picture agree on the wave of every area and every gate.
-12. Without `--list`, every answer is as it was before there was a list.
+12. Without `--list`, every answer is as it was before there was a list, but for the help that names it.
 
 ## Other rules
 - The waves and "bypassable" assume respawns, and go on past the ending. Walks do neither, so

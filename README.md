@@ -88,6 +88,36 @@ free to take or leave can double the number, so 300 areas allow about 9 of those
 a few hundred areas are checked in under a second, or in 4 s and 1 GB if each is joined to every
 other.
 
+## Listing the waves
+
+    tmp/main my.world --list
+
+This prints the chart as plain text in place of the picture, or saves it with `--out`. Compare two
+lists with `diff` to see what else moved when you moved a door or an upgrade.
+
+    wave 1
+      area Hall: Lamp
+      area Yard
+    wave 2
+      gate Dark
+      gate Fence (bypassable)
+      area Cave: Claw, Old Coin
+    unreachable
+      gate Seal
+      area Vault: Crown
+
+- Under each wave come the gates that first open in it, and then the areas that it first reaches,
+  each with its finds. A wave that only opens a gate is listed too.
+- A find that several areas hold is listed once, where the picture has it.
+- A gate that the picture dashes ends with `(bypassable)`.
+- `unreachable` has the gates that never open and the areas that no wave reaches. It's left out if
+  there are none.
+
+Names are ordered as in the report, and gates with the same name keep the world's order. An `end`
+line isn't needed, and changes nothing. It gives no warnings and exits with 0, apart from mistakes
+and trouble with files, which are handled as for the picture. Giving both `--list` and `--check` is
+a bad option.
+
 ## What's proved, and what's tested
 
 **Proved,** of the cards and where they're placed, for every world that the command reads and

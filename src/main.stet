@@ -1,8 +1,9 @@
-// keys-and-gates [WORLD] [--check] [--out FILE]
+// keys-and-gates [WORLD] [--check | --list] [--out FILE]
 
 import cli
 import io
 import system
+import ./listing
 import ./parse
 import ./places { PlaceId }
 import ./progression { Progression }
@@ -17,7 +18,8 @@ data Options {
   world: cli.File?,  // the world to chart, or else standard input
   out: cli.File?,  // save the chart or the report here, and don't print it
   check: Bool,  // report whether the game can be finished, and its softlocks, in place of the chart
-}
+  list: Bool,  // list the chart's waves as text, in place of the picture
+} where not (check and list), "--list and --check can't be given together"
 
 Options is cli.Cli { world as "WORLD", out as "-o --out FILE" }
 
@@ -88,12 +90,17 @@ fn check_ending(world: World, out: Path?) -> u8 {
 
 fn run(options: Options) -> u8 {
   if options.out is some(out) and holds_a_world(out.path()) {
-    output = if options.check { "report" } else { "chart" }
+    output = if options.check { "report" } else if options.list { "list" } else { "chart" }
     return cli.report(cli.invalid("keys-and-gates", "--out would replace a world with a {output}"))
   }
 
   world = parse.read_world(read_source(options))
   if options.check { return check_ending(world, options.out?.path()) }
+  if options.list {
+    io.save_or_print(options.out?.path(), add => add(listing.written(world)))
+    return 0
+  }
+
   analysis = progression.analyze(world)
   match analysis.verdict {
     some(verdict) => warn_of_verdict(world, verdict)

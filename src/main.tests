@@ -310,3 +310,84 @@ test "there's a warning for each of the model's softlocks, and no other" (seed: 
     expect run_command("-o new.svg", input: game.source()) == CommandResult { stderr }
   })
 }
+
+const cave = """
+  start Hall
+  area Hall: Lamp
+  area Yard
+  area Cave: Old Coin, Claw
+  area Vault: Crown
+  path Hall <-> Yard
+  gate Fence: Hall <-> Yard needs Lamp
+  gate Dark: Yard <-> Cave needs Lamp
+  gate Seal: Cave <-> Vault needs Crown
+
+  """
+
+test "the list is the same from a file or standard input, printed or saved" with scenarios {
+  expected = """
+    wave 1
+      area Hall: Lamp
+      area Yard
+    wave 2
+      gate Dark
+      gate Fence (bypassable)
+      area Cave: Claw, Old Coin
+    unreachable
+      gate Seal
+      area Vault: Crown
+
+    """
+
+  with_tool(() => {
+    write_file("cave.world", cave)
+    expect run_command("cave.world --list") == CommandResult { stdout: expected }
+    expect run_command("--list", input: cave) == CommandResult { stdout: expected }
+    expect run_command("--list --out waves.txt", input: cave) == CommandResult {}
+    expect read_file("waves.txt") == expected
+  })
+}
+
+test "the list gives none of the picture's warnings" with scenarios {
+  with_tool(() => {
+    for input in [rope, seal, seal.replace("end Vault\n", "")] {
+      expect run_command("-o new.svg", input: input).stderr.contains("warning")
+      expect run_command("--list -o waves.txt", input: input) == CommandResult {}
+    }
+  })
+}
+
+test "--list with --check is a bad option, whatever the world" with scenarios {
+  with_tool(() => {
+    for command in ["--list --check", "--check --list -o old.svg", "binary --list --check"] {
+      refused = run_command(command, input: rope)
+      expect refused.exit_code == 2 and refused.stdout == ""
+      expect refused.stderr.contains("--list and --check can't be given together")
+    }
+
+    expect read_file("old.svg") == "old"
+  })
+}
+
+test "the list handles mistakes and trouble with files as the picture does" with scenarios {
+  with_tool(() => {
+    expect run_command("--list", input: "start Hall\narea Hall\npath Hall <-> Cellar\n")
+      == CommandResult {
+        exit_code: 1,
+        stderr: "keys-and-gates: line 3: no area is named \"Cellar\"\n",
+      }
+
+    for command in ["-o old.svg", "binary", "none", "tiny --out none/waves.txt"] {
+      failed = run_command("{command} --list", input: "{tiny}end Nowhere")
+      expect failed.exit_code != 0 and failed == run_command(command, input: "{tiny}end Nowhere")
+    }
+
+    refused = run_command("--list --out tiny", input: tiny)
+    expect refused.exit_code == 2 and refused.stderr.contains("would replace a world with a list")
+    expect read_file("tiny") == tiny and read_file("old.svg") == "old"
+  })
+}
+
+test "whatever fails, the saved list is the old file or the new one" with scenarios {
+  with_tool(() => check_all_or_nothing("tiny --list --out old.svg"))
+}
