@@ -72,6 +72,11 @@ pub fn Exploration.has_reached_by(self, area: AreaId, wave: Int) -> Bool {
   @visits[area] is some(visit) and visit.wave <= wave
 }
 
+// Whether some area was first entered through the gate.
+pub fn Exploration.has_used(self, gate: GateId) -> Bool {
+  @visits.items.any(visit => visit?.gate == gate)
+}
+
 // Whether all of these abilities were found before the wave.
 pub fn Exploration.holds(self, keys: [FindId], wave: Int) -> Bool {
   claim result == every key in keys { @is_found_before(key, wave) }

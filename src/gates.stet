@@ -123,3 +123,10 @@ pub fn bypass(world: World, exploration: Exploration, id: GateId) -> Visit? {
 
   if without.has_reached(near) { without.visits[far] } else { none }
 }
+
+// Walling up a gate that the exploration didn't use changes nothing. So however many gates there
+// are, the world is explored again at most once for each area.
+pub fn has_bypass(world: World, exploration: Exploration, id: GateId) -> Bool {
+  if exploration.has_used(id) { return bypass(world, exploration, id) is not none }
+  exploration.has_reached(world.gates[id].from) and exploration.has_reached(world.gates[id].to)
+}

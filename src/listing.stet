@@ -19,7 +19,7 @@ fn gate_line(world: World, exploration: Exploration, id: GateId) -> GateLine {
   GateLine {
     id,
     wave: gates.opening(world, exploration, world.gates[id])?.wave,
-    is_bypassable: gates.bypass(world, exploration, id) is not none,
+    is_bypassable: gates.has_bypass(world, exploration, id),
   }
 }
 

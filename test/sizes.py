@@ -48,6 +48,18 @@ softlock: R0 -> Pit
     assert (code, warnings) == (0, "keys-and-gates: warning: the ending was not checked, since there are too many walks\n")
     assert "not checked" in chart and "#ff7070" not in chart
 
+    code, listed, warnings = run(lines, "--list")
+    assert (code, warnings) == (0, "") and listed.endswith("""
+wave 2
+  gate Lid
+  gate Lock
+  area Pit
+  area Vault
+unreachable
+  gate Seal
+  area Lost
+"""), listed
+
 
 def test_hundreds_of_required_abilities():
     lines = rooms(380, has_keys=True) + [f"gate Door: R{at} -> R{at + 1} needs Key {at}" for at in range(379)]
@@ -81,7 +93,22 @@ def test_forking_drops_with_no_way_back():
     assert (code, warnings) == (0, "") and words.count("no way back if entered this early") == 292
 
 
+def test_listing_thousands_of_gates():
+    # Each room takes a wave, and then its key opens a door back to each of the 35 before it.
+    lines = ["start R0"] + [f"area R{at}: Key {at}" for at in range(300)]
+    expected = "wave 1\n"
+    for at in range(300):
+        earlier = range(max(0, at - 35), at)
+        lines += [f"gate Back: R{at} <-> R{other} needs Key {at}" for other in earlier]
+        expected += f"  area R{at}: Key {at}\nwave {at + 2}\n" + "  gate Back (bypassable)\n" * len(earlier)
+        if at < 299:
+            lines += [f"gate On: R{at} <-> R{at + 1} needs Key {at}"]
+            expected += "  gate On\n"
+    assert run(lines, "--list") == (0, expected, "")
+
+
 test_the_limit()
 test_hundreds_of_required_abilities()
 test_every_room_joined_to_every_other()
 test_forking_drops_with_no_way_back()
+test_listing_thousands_of_gates()
