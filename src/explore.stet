@@ -4,7 +4,8 @@
 part proofs/explore
 
 import ./reach {
-  can_cross, can_fetch, can_walk, exits_of, finds_of, is_findable, is_reachable, key_sets_of,
+  can_cross, can_fetch, can_walk, exits_of, finds_of, is_ever_reachable, is_findable, is_reachable,
+  key_sets_of,
 }
 import ./world { AreaId, Exit, FindId, Gate, GateId, World }
 
@@ -66,6 +67,17 @@ pub spec fn Exploration.is_exact(self, world: World, removed: GateId?) -> Bool {
     }
 }
 
+pub spec fn Exploration.is_unused(self, gate: GateId) -> Bool {
+  every area: AreaId { @visit_of(area)?.gate != gate }
+}
+
+// Every visit could still be made if any one gate that none of them used were walled up.
+pub spec fn Exploration.needs_no_unused_gate(self, world: World) -> Bool {
+  every gate: GateId {
+    if @is_unused(gate) { @is_sound(world, gate) }
+  }
+}
+
 pub fn Exploration.has_reached(self, area: AreaId) -> Bool { @visits[area] is not none }
 
 pub fn Exploration.has_reached_by(self, area: AreaId, wave: Int) -> Bool {
@@ -74,6 +86,8 @@ pub fn Exploration.has_reached_by(self, area: AreaId, wave: Int) -> Bool {
 
 // Whether some area was first entered through the gate.
 pub fn Exploration.has_used(self, gate: GateId) -> Bool {
+  claim if not result { @is_unused(gate) }
+
   @visits.items.any(visit => visit?.gate == gate)
 }
 
@@ -139,6 +153,16 @@ fn Exploration.try_exits(edit self, world: World, removed: GateId?, from: AreaId
   for exit in exits {
     if not @has_reached(exit.to) and @can_pass(world, removed, exit, wave) {
       proof step_is_sound(self, world, removed, from, exit, wave)
+      prove every other: GateId {
+        if @is_unused(other) and exit.gate != other {
+          can_walk(world, other, exit.to, wave, @order.size)
+        }
+      } by {
+        prove if @is_unused(other) { @is_sound(world, other) }
+        prove if exit.gate != other { @is_passable(world, other, exit, wave) }
+        step_is_sound(self, world, other, from, exit, wave)
+      }
+
       @enter(world, exit.to, Visit { wave, rank: @order.size, from, gate: exit.gate })
     }
   }
@@ -174,7 +198,7 @@ fn Exploration.flood(edit self, world: World, removed: GateId?, wave: Int) {
 // Waves are numbered from 1. A gate that's `removed` is a wall, in both directions.
 pub fn explore(world: World, removed: GateId? = none) -> Exploration {
   claim result.is_exact(world, removed)
-  claim result.has_right_pickups(world)
+  claim result.has_right_pickups(world), result.needs_no_unused_gate(world)
   claim result.pickups.items.size == world.finds.size
 
   var exploration = Exploration {

@@ -127,6 +127,12 @@ pub fn bypass(world: World, exploration: Exploration, id: GateId) -> Visit? {
 // Walling up a gate that the exploration didn't use changes nothing. So however many gates there
 // are, the world is explored again at most once for each area.
 pub fn has_bypass(world: World, exploration: Exploration, id: GateId) -> Bool {
+  proved require exploration.is_exact(world, none), exploration.needs_no_unused_gate(world)
+  claim result == is_bypassable(world, id)
+
   if exploration.has_used(id) { return bypass(world, exploration, id) is not none }
-  exploration.has_reached(world.gates[id].from) and exploration.has_reached(world.gates[id].to)
+  gate = world.gates[id]
+  proof explore.unused_gate_changes_nothing(exploration, world, id, gate.from)
+  proof explore.unused_gate_changes_nothing(exploration, world, id, gate.to)
+  exploration.has_reached(gate.from) and exploration.has_reached(gate.to)
 }

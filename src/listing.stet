@@ -14,7 +14,7 @@ data AreaLine { id: AreaId, wave: Int?, finds: List<FindId> }
 data Section { wave: Int?, gates: List<GateLine>, areas: List<AreaLine> }
 
 fn gate_line(world: World, exploration: Exploration, id: GateId) -> GateLine {
-  proved require exploration.is_exact(world, none)
+  proved require exploration.is_exact(world, none), exploration.needs_no_unused_gate(world)
 
   GateLine {
     id,

@@ -35,7 +35,10 @@ spec fn Exploration.is_sound(self, world: World, removed: GateId?) -> Bool {
 }
 
 spec fn Exploration.is_consistent(self, world: World, removed: GateId?, wave: Int) -> Bool {
-  @is_ordered(wave) and @has_right_pickups(world) and @is_sound(world, removed)
+  @is_ordered(wave)
+    and @has_right_pickups(world)
+    and @is_sound(world, removed)
+    and @needs_no_unused_gate(world)
 }
 
 // All that's new since `before` is of this wave, and the rest is unchanged.
@@ -243,5 +246,47 @@ proof fn last_wave_is_exact(search: Exploration, world: World, removed: GateId?,
     search.is_visited_by(area, wave) == is_reachable(world, removed, area, wave)
   } by {
     visits_are_exact(search, world, removed, area, wave)
+  }
+}
+
+proof fn walls_open_nothing(world: World, gate: GateId, area: AreaId, wave: Int, depth: Int) {
+  decreases depth
+  claim if can_walk(world, gate, area, wave, depth) { can_walk(world, none, area, wave, depth) }
+
+  if depth < 0 { return }
+  prove every from: AreaId {
+    if can_walk(world, gate, from, wave, depth - 1) { can_walk(world, none, from, wave, depth - 1) }
+  } by {
+    walls_open_nothing(world, gate, from, wave, depth - 1)
+  }
+
+  prove every home: AreaId {
+    if can_walk(world, gate, home, wave - 1, depth - 1) {
+      can_walk(world, none, home, wave - 1, depth - 1)
+    }
+  } by {
+    walls_open_nothing(world, gate, home, wave - 1, depth - 1)
+  }
+}
+
+pub proof fn unused_gate_changes_nothing(
+  search: Exploration,
+  world: World,
+  gate: GateId,
+  area: AreaId,
+) {
+  require search.is_exact(world, none), search.needs_no_unused_gate(world), search.is_unused(gate)
+  claim is_ever_reachable(world, gate, area) == (search.visit_of(area) is not none)
+
+  if search.visit_of(area) is some(visit) {
+    prove can_walk(world, gate, area, visit.wave, visit.rank)
+    prove is_reachable(world, gate, area, visit.wave)
+  }
+
+  prove every wave: Int, depth: Int {
+    if can_walk(world, gate, area, wave, depth) { search.is_visited_by(area, wave) }
+  } by {
+    walls_open_nothing(world, gate, area, wave, depth)
+    prove is_reachable(world, none, area, wave)
   }
 }
