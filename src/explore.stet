@@ -159,7 +159,6 @@ fn Exploration.try_exits(edit self, world: World, removed: GateId?, from: AreaId
         }
       } by {
         prove if @is_unused(other) { @is_sound(world, other) }
-        prove if exit.gate != other { @is_passable(world, other, exit, wave) }
         step_is_sound(self, world, other, from, exit, wave)
       }
 
@@ -211,6 +210,7 @@ pub fn explore(world: World, removed: GateId? = none) -> Exploration {
   exploration.flood(world, removed, 1)
   var wave = 1
   loop {
+    // Each wave keeps what the first one established.
     invariant wave >= 1,
       exploration.is_consistent(world, removed, wave),
       exploration.is_visited_by(world.start, 1)

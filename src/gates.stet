@@ -117,8 +117,6 @@ pub fn bypass(world: World, exploration: Exploration, id: GateId) -> Visit? {
   without = explore.explore(world, removed: id)
   prove every area: AreaId {
     is_ever_reachable(world, id, area) == (without.visit_of(area) is not none)
-  } by {
-    if without.visit_of(area) is some(visit) { prove without.is_visited_by(area, visit.wave) }
   }
 
   if without.has_reached(near) { without.visits[far] } else { none }
@@ -133,6 +131,8 @@ pub fn has_bypass(world: World, exploration: Exploration, id: GateId) -> Bool {
   if exploration.has_used(id) { return bypass(world, exploration, id) is not none }
   gate = world.gates[id]
   proof explore.unused_gate_changes_nothing(exploration, world, id, gate.from)
+
+  // The same goes for its other side.
   proof explore.unused_gate_changes_nothing(exploration, world, id, gate.to)
   exploration.has_reached(gate.from) and exploration.has_reached(gate.to)
 }

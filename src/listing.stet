@@ -115,14 +115,6 @@ fn sections(world: World) -> List<Section> {
   exploration = explore.explore(world)
   gate_lines = world.gate_ids().map(id => gate_line(world, exploration, id))
   area_lines = world.area_ids().map(id => area_line(world, exploration, id))
-  prove every id: GateId {
-    if Int(id) < world.gates.size { gate_lines[Int(id)].id == id }
-  }
-
-  prove every id: AreaId {
-    if Int(id) < world.areas.size { area_lines[Int(id)].id == id }
-  }
-
   group(gate_lines, area_lines)
 }
 

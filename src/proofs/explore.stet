@@ -278,15 +278,9 @@ pub proof fn unused_gate_changes_nothing(
   require search.is_exact(world, none), search.needs_no_unused_gate(world), search.is_unused(gate)
   claim is_ever_reachable(world, gate, area) == (search.visit_of(area) is not none)
 
-  if search.visit_of(area) is some(visit) {
-    prove can_walk(world, gate, area, visit.wave, visit.rank)
-    prove is_reachable(world, gate, area, visit.wave)
-  }
-
   prove every wave: Int, depth: Int {
     if can_walk(world, gate, area, wave, depth) { search.is_visited_by(area, wave) }
   } by {
     walls_open_nothing(world, gate, area, wave, depth)
-    prove is_reachable(world, none, area, wave)
   }
 }
