@@ -144,12 +144,21 @@ src/walks.stet defines a walk.
   softlock is left out.
 - The exit code is 0 exactly when no walk leaves her unable to finish.
 
+**Proved,** of the list. src/listing.stet states these in the same terms as the picture's rules, so
+the two give each area and each gate the same wave.
+
+- Every gate and every area is listed, and only under the first wave that can pass or reach it. It's
+  under `unreachable` exactly when no wave can.
+- A gate is marked exactly when both of its sides can be reached with it removed.
+- A find is listed only in an area that holds it, and only in the earliest wave that can reach it,
+  or under `unreachable` if none can.
+
 **Where the proofs stop.** They begin with the world as it was read, and end at `plan` in
-src/svg.stet and `check` in src/report.stet, before any SVG or text is written. They don't say when
-the search gives up, or which boxes are red. They know a find by its label and a note by its color,
-and say nothing of a card's other words, such as the names of its areas. They take a card's height
-from the code that measures it, and take it on trust that the reader gave each area the exits that
-its gates, paths and drops describe.
+src/svg.stet, `check` in src/report.stet and `sections` in src/listing.stet, before any SVG or text
+is written. They don't say when the search gives up, or which boxes are red. They know a find by its
+label and a note by its color, and say nothing of a card's other words, such as the names of its
+areas. They take a card's height from the code that measures it, and take it on trust that the
+reader gave each area the exits that its gates, paths and drops describe.
 
 **Only tested.** On random worlds, and on a fixed set that has every kind of note, tests read the
 finished SVG back and compare it with a slow model. That covers:
@@ -169,6 +178,10 @@ script tries 200,000 situations and one more, and times the largest worlds. Anot
 worlds without an ending get the same charts and warnings as before there were endings, byte for
 byte.
 
+The list is compared with the finished SVG and with a slow model, on random worlds. Only that, with
+examples, checks its order and wording, that no find is left out, that nothing is listed twice, and
+that an ending changes nothing.
+
 Reading a world, its mistakes, saving the chart and odd names are tested by examples. Where
 Chromium is installed, a script checks that Latin, Greek and Cyrillic names stay in their boxes, and
 that a right-to-left name can't turn a gate's arrow around. Text is measured for Helvetica or Arial,
@@ -180,4 +193,5 @@ The chart of a world of 1,000 areas takes about 0.1 s, and one of 10,000 about 1
 gates in a single chain take up to 5 s. The slowest case is a run of drops with a needed ability on
 each: 300 of them take about 1 s, and 1,000 nearly a minute. If each drop also forks, 300 can take
 17 s. Thousands of gates are slow too: 3,000 among 300 areas take 6 s, and 10,000 over a minute.
-`--check` has none of these costs.
+`--check` has none of these costs. `--list` takes about a second at most for 10,000 gates among 300
+areas, or for a chain of 1,000, but 25 s for 10,000 areas that each have a gate of their own.
