@@ -120,22 +120,24 @@ a bad option.
 
 ## What's proved, and what's tested
 
-**Proved,** of the cards and where they're placed, for every world that the command reads and
-finishes with. src/rules.stet states these, and src/reach.stet defines what a player can reach,
-with respawns allowed.
+In the chart and the list, "can be reached" allows respawns and going on past the ending, as
+src/reach.stet defines it. So a wave or a bypass doesn't prove that one player can walk there. Only
+the report proves that.
 
-- A gate that opens is wholly below the cards of one of its key sets, and of every find from an
-  earlier wave.
-- Each find is shown exactly once, in the row of the earliest wave that can reach it. It's set apart
-  exactly when no wave can. No two finds have the same name.
-- Each gate has exactly one card, in the row of the first wave in which a player can come up to it
-  with its keys. It's set apart exactly when there's no such wave.
+**Proved of the chart,** in src/rules.stet, src/chart.stet and src/progression.stet:
+
+- A gate that opens is drawn below all the abilities of one of its key sets, and below every find
+  from an earlier wave.
+- Each find is shown exactly once, in the earliest wave that can reach it. It's set apart exactly
+  when no wave can. No two finds have the same name.
+- Each gate is shown exactly once, in the first wave in which a player can come up to it with its
+  keys. It's set apart exactly when there's no such wave.
 - A gate is dashed exactly when both of its sides can be reached with it removed. No other gate has
-  a green outline or a green note, which is the one that says "bypassable".
-- Each area belongs to exactly one box, in the earliest wave that can reach it, and each box has one
-  card. That's claimed in src/progression.stet and src/chart.stet.
+  a green outline or the green note that says "bypassable".
+- Each area belongs to exactly one box, which is shown once, in the earliest wave that can reach
+  that area.
 
-**Proved,** of the report, whenever it doesn't give up. src/report.stet states these, and
+**Proved of the report,** unless it says "too many walks". src/report.stet states these, and
 src/walks.stet defines a walk.
 
 - One player can take each walk in it, step by step. `finish` gets to the ending, and is `impossible`
@@ -144,21 +146,22 @@ src/walks.stet defines a walk.
   softlock is left out.
 - The exit code is 0 exactly when no walk leaves her unable to finish.
 
-**Proved,** of the list. src/listing.stet states these in the same terms as the picture's rules, so
-the two give each area and each gate the same wave.
+**Proved of the list,** in src/listing.stet. Its waves are defined as the chart's are, so the two
+give each area and each gate the same wave.
 
 - Every gate and every area is listed, and only under the first wave that can pass or reach it. It's
   under `unreachable` exactly when no wave can.
-- A gate is marked exactly when both of its sides can be reached with it removed.
+- A gate is marked `(bypassable)` exactly when both of its sides can be reached with it removed.
 - A find is listed only in an area that holds it, and only in the earliest wave that can reach it,
   or under `unreachable` if none can.
 
-**Where the proofs stop.** They begin with the world as it was read, and end at `plan` in
-src/svg.stet, `check` in src/report.stet and `sections` in src/listing.stet, before any SVG or text
-is written. They don't say when the search gives up, or which boxes are red. They know a find by its
-label and a note by its color, and say nothing of a card's other words, such as the names of its
-areas. They take a card's height from the code that measures it, and take it on trust that the
-reader gave each area the exits that its gates, paths and drops describe.
+**Where the proofs stop.** They cover what the command works out, and not these:
+
+- reading your file, including which areas each path, drop and gate joins
+- writing the SVG or the text, including the names of areas and gates, and the size of each box
+- the chart's other notes and marks, such as ways back, long returns, red boxes and "can't be
+  finished", and the warnings. To rely on the proofs about softlocks, use `--check`.
+- when a search gives up, and how long it takes
 
 **Only tested.** On random worlds, and on a fixed set that has every kind of note, tests read the
 finished SVG back and compare it with a slow model. That covers:
@@ -187,7 +190,8 @@ Chromium is installed, a script checks that Latin, Greek and Cyrillic names stay
 that a right-to-left name can't turn a gate's arrow around. Text is measured for Helvetica or Arial,
 so a name can still stick out in a wider font, or if it has unusually wide symbols.
 
-**Checked on every run.** Each line runs downward, or else the command stops with no chart.
+**Checked for every chart.** Each line joins a higher box to a lower one, or else the command stops
+with no chart.
 
 The chart of a world of 1,000 areas takes about 0.1 s, and one of 10,000 about 10 s. A thousand
 gates in a single chain take up to 5 s. The slowest case is a run of drops with a needed ability on
