@@ -69,3 +69,77 @@ I saw each of these. NOTES.md allows or nearly allows them, but they could hurt 
   in H, which holds K, with `drop H -> P`, Rope behind a door of H that needs K, and a climb from P
   to H that needs Rope. P gets "no way back if entered this early". That's true and seems meant, but
   NOTES.md's rule for ways back, as it's worded, counts the walk that fetches Rope first.
+
+## 2027-01-09, at e51b272
+
+The code is as it was for the review above, so its two bugs still stand. I looked elsewhere: about
+forty large worlds with no forking drops, gates with hundreds of keys or over a hundred key sets,
+120 random worlds of 100 to 300 areas, three generated charts in Chromium, case outside English,
+twenty saves of one file at once, and an ending in the middle of a world. I also shuffled the lines
+of 2,000 worlds of 20 to 60 areas. That changed no report, list, warning or count, and it changed
+the ways back only in four worlds where a search gave up. I found two more bugs, both of time.
+
+### Bug 3: the chart of a plain chain of 300 doors takes nearly two minutes
+
+The world has an opening fall, a chain of doors with a key behind each, one dead-end pit, and a lift
+back to the start. That's 303 areas and 301 gates, with none of bug 1's forks:
+
+```python
+n = 300
+print(f"start Sky\nend R{n}\narea Sky\narea R0: K0\ndrop Sky -> R0")
+for i in range(1, n + 1):
+    print(f"area R{i}: K{i}\ngate Door {i}: R{i-1} <-> R{i} needs K{i-1}")
+print(f"area Well: Pass\ndrop R{n // 2} -> Well\ngate Lift: R0 -> Sky needs Pass | K{n-1}")
+```
+
+- **Right:** a chart within ten seconds, as NOTES.md promises for a few hundred areas. The world is
+  within the limit on situations, since `--check` gives its whole report, in 0.03 s. README.md says
+  that even a thousand gates in a single chain take up to 5 s.
+- **Seen:** `tmp/main chain.world` took 112 s of processor time. With Well and Pass taken out, it
+  still took 19 s for 500 doors, and 150 s for about 1,000. Without Lift too, those 1,000 took 0.8 s.
+
+### Bug 4: `--check` takes 45 s on 389 areas and 388 gates
+
+Each room of a corridor has an exit that needs all the keys but one. The file is 1 MB, so it's
+likelier to come from a script than from a designer's hand:
+
+```python
+n = 379
+print(f"start R0\nend R{n}\narea R0:", ", ".join(f"K{i}" for i in range(n)))
+for i in range(9):
+    print(f"area Nook {i}: C{i}\npath R0 <-> Nook {i}\ngate Hatch: Nook {i} -> R0 needs C{i}")
+for i in range(n):
+    print(f"area R{i+1}" + (f"\npath R{i-1} <-> R{i}" if i else ""))
+    print(f"gate Exit: R{i} -> R{n} needs", " + ".join(f"K{k}" for k in range(n) if k != i))
+```
+
+- **Right:** the report within ten seconds, by the same rule of NOTES.md. README.md says that within
+  the limit, a few hundred areas are checked in under a second, or in 4 s if all are joined.
+- **Seen:** `tmp/main exits.world --check` gave its whole report after 45 s of processor time. The
+  chart of the same world took 0.6 s.
+
+### For the owner to decide
+
+- **A way back, or a shared box, can rest on a walk through the ending.** Take start A, end E,
+  `area P: Rope`, `drop A -> P`, `gate Climb: P -> E needs Rope` and `drop E -> A`. P says "way back
+  opens in wave 2", though the game ends on the way. With `path A <-> E` and `path E <-> B` instead,
+  B shares the start's box, while `--check` says that it's never entered. That's against NOTES.md's
+  rules 5 and 6 as they're worded. But the ticket on endings said to keep the boxes and these notes.
+- **`needs Shard + Shard` means one Shard, with no warning.** Take start A, end D, a Shard in each of
+  A and B, no way into B, and `gate Door: A -> D needs Shard + Shard`. `--check` says `finish: A -> D`
+  and exits with 0. A designer who meant two shards is told that her broken game can be finished.
+- **The search for a way back gives up in a world of only 12 areas.** Below, Hub is red and gets
+  "may have no way back" and a warning, though Sky -> Left -> Hub -> Sky is a walk. List Left before
+  Right, or have six pits, and it says "way back opens in wave 2". NOTES.md allows giving up, but a
+  pit whose own find lets her out is common in games. 22 of my 120 random worlds had such a note.
+
+  ```python
+  print("start Sky\narea Sky\narea Right: Coin\narea Left: Wings\narea Hub\narea Shop")
+  print("drop Sky -> Left\ndrop Sky -> Right\ndrop Left -> Hub\ndrop Right -> Hub")
+  print("gate Up: Hub -> Sky needs Wings\ngate Till: Hub <-> Shop needs Coin")
+  for i in range(7):
+      print(f"area P{i}: I{i}\ndrop Hub -> P{i}\ngate Out: P{i} -> Hub needs I{i}")
+  ```
+
+- **Case does matter in Turkish,** against README.md. If the start holds "Işık", and "IŞIK" lies
+  behind a gate that needs "IŞIK", they count as two finds, and the gate never opens.
