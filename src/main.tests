@@ -391,3 +391,36 @@ test "the list handles mistakes and trouble with files as the picture does" with
 test "whatever fails, the saved list is the old file or the new one" with scenarios {
   with_tool(() => check_all_or_nothing("tiny --list --out old.svg"))
 }
+
+test "a key set that names a find twice is a mistake, for every kind of output" with scenarios {
+  shards = "start A\nend D\narea A: Shard\narea B: Shard\narea D\n"
+  refusal = CommandResult {
+    exit_code: 1,
+    stderr: "keys-and-gates: line 6: a key set names \"Shard\" twice, but each piece needs its own name\n",
+  }
+
+  with_tool(() => {
+    for needs in ["Shard + Shard", "Shard | Shard + SHARD"] {
+      for command in ["--check", "--list", ""] {
+        expect run_command(command, input: "{shards}gate Door: A -> D needs {needs}\n") == refusal
+      }
+    }
+  })
+}
+
+test "one find may be in several key sets" with scenarios {
+  input = """
+    start A
+    end D
+    area A: Shard, Lamp
+    area B: Bomb
+    area D
+    path A <-> B
+    gate Door: A -> D needs Shard + Lamp | Shard + Bomb
+    """
+
+  with_tool(() => {
+    expect run_command("--check", input: input)
+      == CommandResult { stdout: "finish: A -> D\nrequired: Shard\noptional: Bomb, Lamp\n" }
+  })
+}
