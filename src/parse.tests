@@ -1,3 +1,4 @@
+import random
 import ./world { Exit, GateId }
 
 test "a world has areas, finds, paths, drops and gates, in any order" {
@@ -122,6 +123,37 @@ test "a name that can be listed means the same in every line that uses it" {
     Gate { name, from: named, to: other, is_one_way: false, key_sets },
     Gate { name, from: other, to: named, is_one_way: true, key_sets },
   ]
+}
+
+// The spellings of each find.
+const spellings: List<List<Text>> = [
+  ["Shard", "SHARD", "shard"],
+  ["Old Coin", "old  coin"],
+  ["Épée", "ÉPÉE"],
+  ["Lamp"],
+  ["Bomb"],
+]
+
+test "a gate asks for every piece that's written, or else it's refused" (seed: u64) {
+  var rng = random.new(seed)
+  key_sets = List.filled_by(1 + rng.below(3), _ => {
+    List.filled_by(1 + rng.below(3), _ => FindId(rng.below(spellings.size)))
+  })
+
+  needs = key_sets.map(keys => {
+    keys.map(key => spellings[Int(key)][rng.below(spellings[Int(key)].size)]).join(" + ")
+  })
+
+  finds = spellings.map(names => names[0]).join(", ")
+  source = "start A\narea A: {finds}\narea B\ngate G: A -> B needs {needs.join(" | ")}"
+  repeated = key_sets.flat_map(keys => keys.filter(key => keys.count(other => other == key) > 1))
+  world = read_world(source) catch mistake {
+    expect mistake.line == 4
+    expect repeated.any(key => mistake.message.contains("\"{spellings[Int(key)][0]}\""))
+    return
+  }
+
+  expect world.gates[0].key_sets == Set.of(key_sets).keys() and repeated.is_empty()
 }
 
 expect read_world(each("", "area A")) fails Mistake { line: none, .. }
