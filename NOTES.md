@@ -47,9 +47,10 @@
   cover a picture with thousands of gates.
 - An ability that she can never pick up is optional, if the game can be finished.
 - Only drops between two boxes of the same wave are drawn.
-- These are mistakes: a gate that needs something no area holds, an area that's unknown or listed
-  twice, a passage from an area to itself, a missing or second start, a second ending, and an ending
-  that is the start. So is a missing ending, under `--check`. Gates may share a name.
+- These are mistakes: a gate that needs something no area holds, a key set that names a find twice,
+  an area that's unknown or listed twice, a passage from an area to itself, a missing or second
+  start, a second ending, and an ending that is the start. So is a missing ending, under `--check`.
+  Gates may share a name, and an area may list a find twice, which is one find.
 - A `#` starts a comment at the start of a line or as a word by itself, so "Room #3" is a name.
 - `--out` replaces its file whole or not at all. It refuses a file that holds a valid world, or that
   it can't read.

@@ -26,9 +26,12 @@ for a mistake in the world, and with 2 for a bad option or a file that it can't 
     gate Door: Tunnel <-> Shrine needs Lamp + Claw | Bomb
 
 A gate is one way with `->`, and two ways with `<->`. `+` means "and" and `|` means "or", so Door
-opens with both Lamp and Claw, or with Bomb alone. Lines may come in any order. Names may have
-spaces, and their case doesn't matter. They can't contain `:`, `,`, `+`, `|`, `->` or " needs ", and
-an area's name can't begin or end with the word "needs".
+opens with both Lamp and Claw, or with Bomb alone. Finds aren't counted, so `Shard + Shard` is a
+mistake: give each piece its own name. One find may be in several of a gate's key sets.
+
+Lines may come in any order. Names may have spaces, and their case doesn't matter. They can't
+contain `:`, `,`, `+`, `|`, `->` or " needs ", and an area's name can't begin or end with the word
+"needs".
 
 ## Reading the chart
 

@@ -111,7 +111,7 @@ pub fn Sketch.without(self, gate: Link) -> Sketch {
   Sketch { ..self, links: @links.filter(link => link.name != gate.name) }
 }
 
-// Writes the world file.
+// Writes the world file. A key that was drawn twice for one set is named once.
 pub fn Sketch.source(self) -> Text {
   var text = "start {@start}\n"
   if @end is some(end) { text.add("end {end}\n") }
@@ -121,7 +121,7 @@ pub fn Sketch.source(self) -> Text {
   }
 
   for link in @links {
-    needs = link.key_sets.map(keys => keys.join(" + ")).join(" | ")
+    needs = link.key_sets.map(keys => Set.of(keys).keys().join(" + ")).join(" | ")
     ends = if link.is_one_way { "{link.from} -> {link.to}" } else { "{link.from} <-> {link.to}" }
     text.add(
       if not needs.is_empty() {

@@ -131,17 +131,29 @@ fn Reader.ends(self, line: Line, written: Str, arrow: Str) -> (AreaId, AreaId) {
   (from, to)
 }
 
+// Finds aren't counted, so a second of the same name would ask for nothing more.
+fn Reader.key_set(self, line: Line, written: Str) -> List<FindId> {
+  var keys = List<FindId>()
+  for piece in written.split('+') {
+    key = @ability(line, piece)
+    if keys.has(key) {
+      name = @world.finds[key].name
+      fail line.mistake("a key set names \"{name}\" twice, but each piece needs its own name")
+    }
+
+    keys.push(key)
+  }
+
+  keys
+}
+
 fn Reader.gate(self, line: Line) -> Gate {
   (name, some(details)) = line.rest.cut(':') else fail line.malformed()
   (sides, some(needs)) = details.cut_text(" needs ") else fail line.malformed()
   is_one_way = not sides.contains("<->")
   (from, to) = @ends(line, sides, if is_one_way { "->" } else { "<->" })
   var key_sets = List<List<FindId>>()
-  for choice in needs.split('|') {
-    var keys = List<FindId>()
-    for key in choice.split('+') { _ = keys.push_unique(@ability(line, key)) }
-    _ = key_sets.push_unique(keys)
-  }
+  for choice in needs.split('|') { _ = key_sets.push_unique(@key_set(line, choice)) }
 
   Gate { name: line.name(name), from, to, is_one_way, key_sets }
 }

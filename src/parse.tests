@@ -102,7 +102,7 @@ const awkward_words: List<Text> = ["x", "needs", "Needs", "gate", "<", "-", ">",
 test "a name that can be listed means the same in every line that uses it" {
   (first, second) = (each(awkward_words), each([""] + awkward_words))
   name = "{first} {second}".trim()
-  listed = "area {name}: {name}\narea Other\nstart {name}\n"
+  listed = "area {name}: {name}\narea Other: Key\nstart {name}\n"
   _ = read_world(listed) catch mistake {
     expect mistake.line == 1 and name.words().has("needs")
     return
@@ -112,16 +112,16 @@ test "a name that can be listed means the same in every line that uses it" {
     {listed}
     path {name} <-> Other
     drop Other -> {name}
-    gate {name}: {name} <-> Other needs {name} | {name} + {name}
+    gate {name}: {name} <-> Other needs {name} | {name} + Key
     gate {name}: Other -> {name} needs {name}
     """)
 
   (named, other) = (AreaId(0), AreaId(1))
-  key_sets: List<List<FindId>> = [[FindId(0)]]
+  (find, key) = (FindId(0), FindId(1))
   expect world.start == named and world.areas.map(area => area.exits.size) == [2, 4]
   expect world.gates == [
-    Gate { name, from: named, to: other, is_one_way: false, key_sets },
-    Gate { name, from: other, to: named, is_one_way: true, key_sets },
+    Gate { name, from: named, to: other, is_one_way: false, key_sets: [[find], [find, key]] },
+    Gate { name, from: other, to: named, is_one_way: true, key_sets: [[find]] },
   ]
 }
 

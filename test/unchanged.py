@@ -18,6 +18,10 @@ class Dice:
         return (self.state >> 33) % count
 
 
+def key_set(numbers):
+    return " + ".join(f"K{number}" for number in dict.fromkeys(numbers))
+
+
 def mixed_world(dice):
     count = 2 + dice.below(14)
     lines = ["start A0", *(f"area A{at}: K{at}, Coin {dice.below(4)}" for at in range(count))]
@@ -25,7 +29,7 @@ def mixed_world(dice):
         later = at if at < count else 1 + dice.below(count - 1)
         ends = [later - 1 if dice.below(2) else dice.below(later), later]
         first, second = ends if dice.below(4) else reversed(ends)
-        needs = " | ".join(f"K{dice.below(later)} + K{dice.below(later + 1)}" for _ in range(dice.below(3)))
+        needs = " | ".join(key_set([dice.below(later), dice.below(later + 1)]) for _ in range(dice.below(3)))
         kind, arrow = ("drop", "->") if dice.below(2) else ("path", "<->")
         link = f"A{first} {arrow} A{second}"
         lines.append(f"gate G{at}: {link} needs {needs}" if needs else f"{kind} {link}")
@@ -54,7 +58,7 @@ def steep_world(dice):
         lower = at if at < count else 1 + dice.below(count - 1)
         upper = max(0, lower - 1 - dice.below(5))
         lines.append(f"drop A{upper} -> A{lower}" if dice.below(40) else f"path A{upper} <-> A{lower}")
-    needs = " + ".join(f"K{dice.below(count)}" for _ in range(count))
+    needs = key_set(dice.below(count) for _ in range(count))
     return [*lines, f"gate Climb: A{count - 1} -> A0 needs {needs}"]
 
 
