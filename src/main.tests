@@ -1,4 +1,5 @@
 import server/scenarios { CommandResult, check_all_or_nothing, read_file, run_command, write_file }
+import ./drawing
 import ./model { random_sketch }
 import ./player { random_game }
 
@@ -422,5 +423,46 @@ test "one find may be in several key sets" with scenarios {
   with_tool(() => {
     expect run_command("--check", input: input)
       == CommandResult { stdout: "finish: A -> D\nrequired: Shard\noptional: Bomb, Lamp\n" }
+  })
+}
+
+// Each pit has the find that lets her out of it again.
+fn hub_with_pits(count: Int) -> Text {
+  var source = """
+    start Sky
+    area Sky
+    area Right: Coin
+    area Left: Wings
+    area Hub
+    area Shop
+    drop Sky -> Left
+    drop Sky -> Right
+    drop Left -> Hub
+    drop Right -> Hub
+    gate Up: Hub -> Sky needs Wings
+    gate Till: Hub <-> Shop needs Coin
+
+    """
+
+  for at in 0..count {
+    source.add("area P{at}: I{at}\ndrop Hub -> P{at}\ngate Out: P{at} -> Hub needs I{at}\n")
+  }
+
+  source
+}
+
+// What an area's box says in its notes.
+fn notes_of(picture: Str, area: Str) -> Text {
+  box = drawing.read(picture).boxes.first_where(box => not box.is_gate and box.title() == area)
+  box?.says("note") else panic("{area} has a box")
+}
+
+test "a hub isn't red for having many pits that she can climb out of" with scenarios {
+  with_tool(() => {
+    chart = run_command("", input: hub_with_pits(7))
+    expect notes_of(chart.stdout, "Hub") == "way back opens in wave 2"
+    expect notes_of(chart.stdout, "Right") == "no way back if entered this early"
+    expect chart.stderr == "keys-and-gates: warning: entering Right in wave 1 leaves no way back\n"
+    expect chart.exit_code == 0
   })
 }
