@@ -1,4 +1,4 @@
-import ./model { Sketch, random_pits }
+import ./model { Sketch, random_hub, random_pits }
 import ./parse { read_world }
 
 const source = """
@@ -78,4 +78,14 @@ test "the same goes for a fixed set of worlds, which has every kind of way back"
   notes = List.filled_by(100, seed => check_ways_back(random_pits(u64(seed)))).flat_map(it => it)
   expect notes.has("no way back") and notes.has("no way back if entered this early")
   expect notes.has("way back opens in wave 2") and notes.has("way back opens in wave 4")
+}
+
+test "with ten abilities, no way back is in doubt, whatever the order of the lines" (seed: u64) {
+  set_time_limit(120s)
+  _ = check_ways_back(random_hub(seed))
+}
+
+test "the same goes for a fixed set of hubs, since few random ones have thousands of routes" {
+  set_time_limit(120s)
+  for seed in 70..105 { _ = check_ways_back(random_hub(u64(seed))) }
 }
