@@ -1,4 +1,5 @@
-import ./model { Sketch, random_hub, random_pits }
+import ./explore
+import ./model { Sketch, random_hub, random_pits, random_sketch }
 import ./parse { read_world }
 
 const source = """
@@ -57,25 +58,43 @@ test "a gate that never opens says why" {
   expect cards[1] == ["Chute", "B → A (one way)", "Key", "B is never reached"]
 }
 
+fn words_of(way_back: WayBack) -> Text {
+  way_back_note(way_back, colors.muted).map(row => row[0].text).join(" ")
+}
+
 // Compares what each place says of its way back with the model, and returns those notes.
 fn check_ways_back(sketch: Sketch) -> List<Text> {
   world = read_world(sketch.source())
   analysis = progression.analyze(world)
   world.area_ids().map(area => {
     way_back = analysis.ways_back[analysis.places.of_area[area]] else return ""
-    note = way_back_note(way_back, colors.muted).map(row => row[0].text).join(" ")
+    note = words_of(way_back)
     expect note == sketch.way_back(world.areas[area].name)
     note
   })
 }
 
+// What each area's box would say in a world that's too large to follow every trip in.
+fn notes_from_each_pit(sketch: Sketch) -> List<Text> {
+  world = read_world(sketch.source())
+  exploration = explore.explore(world)
+  merged = regions.Regions(world, exploration)
+  world.area_ids().map(area => {
+    visit = exploration.visits[area] else return ""
+    words_of(merged.way_back(world, exploration, none, area, visit.wave))
+  })
+}
+
 test "a way back is promised exactly when one player can walk there and back" (seed: u64) {
-  _ = check_ways_back(random_pits(seed))
+  sketch = if each(true, false) { random_pits(seed) } else { random_sketch(seed) }
+  expect notes_from_each_pit(sketch) == check_ways_back(sketch)
 }
 
 test "the same goes for a fixed set of worlds, which has every kind of way back" {
   set_time_limit(120s)
-  notes = List.filled_by(100, seed => check_ways_back(random_pits(u64(seed)))).flat_map(it => it)
+  sketches = List.filled_by(100, seed => random_pits(u64(seed)))
+  notes = sketches.flat_map(sketch => check_ways_back(sketch))
+  expect sketches.flat_map(sketch => notes_from_each_pit(sketch)) == notes
   expect notes.has("no way back") and notes.has("no way back if entered this early")
   expect notes.has("way back opens in wave 2") and notes.has("way back opens in wave 4")
 }

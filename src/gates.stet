@@ -56,7 +56,7 @@ pub fn sides(exploration: Exploration, gate: Gate) -> (AreaId, AreaId) {
 }
 
 // The first wave that begins with all of these abilities in hand.
-fn ready_wave(exploration: Exploration, keys: [FindId]) -> Int? {
+pub fn ready_wave(exploration: Exploration, keys: [FindId]) -> Int? {
   claim every wave: Int {
     (result is some(ready) and ready <= wave)
       == (wave >= 1 and every key in keys { exploration.is_found_before(key, wave) })

@@ -5,6 +5,7 @@ import ./gates { Opening }
 import ./places { PlaceId, Places }
 import ./regions { Regions, WayBack }
 import ./softlocks { Verdict }
+import ./trips
 import ./world { AreaId, GateId, World }
 
 pub data GateFacts {
@@ -96,9 +97,10 @@ pub fn analyze(world: World) -> Progression {
   exploration = explore.explore(world)
   merged = Regions(world, exploration)
   condensed = places.condense(world, exploration, merged)
+  first_waves = trips.first_waves(world, exploration, merged)
   var progression = Progression {
     ways_back: SideTable.filled_by(condensed.all, place => {
-      place.wave.map(wave => merged.way_back(world, exploration, place.areas[0], wave))
+      place.wave.map(wave => merged.way_back(world, exploration, first_waves, place.areas[0], wave))
     }),
     gates: SideTable.filled_by(world.gate_ids(), id => gate_facts(world, exploration, id)),
     exploration,

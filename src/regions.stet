@@ -4,6 +4,7 @@
 import graph
 import ./escape { Pit }
 import ./explore { Exploration }
+import ./trips { FirstWaves }
 import ./world { AreaId, GateId, World }
 
 // For each wave from the first, the number of each area's region.
@@ -61,17 +62,48 @@ pub fn Regions.are_joined(self, first: AreaId, second: AreaId, wave: Int) -> Boo
   labels[Int(first)] == labels[Int(second)]
 }
 
-// `wave` is the one that first reaches the area.
+pub fn Regions.last_wave(self) -> Int { @labels_by_wave.size }
+
+// For each area, the first one in its region.
+pub fn Regions.first_areas(self, wave: Int) -> SideTable<AreaId, AreaId> {
+  var firsts = Map<u32, AreaId>(), of_area = SideTable<AreaId, AreaId>()
+  for at, label in @labels_by_wave[wave - 1] {
+    of_area.push(firsts.get_or_insert(label, AreaId(at)))
+  }
+
+  of_area
+}
+
+// A pit is cut off from the start in the wave that first reaches it, and joins it in a later one.
+pub fn Regions.pits_by_wave(self, world: World, exploration: Exploration) -> Map<Int, Set<AreaId>> {
+  var pits = Map<Int, Set<AreaId>>()
+  for area in exploration.order {
+    if exploration.visits[area] is some(visit)
+        and not @are_joined(area, world.start, visit.wave)
+        and @are_joined(area, world.start, @last_wave()) {
+      pits.get_or_insert(visit.wave, Set()).add(area)
+    }
+  }
+
+  pits
+}
+
+// `wave` is the one that first reaches the area. Without `first_waves`, it searches from this one.
 pub fn Regions.way_back(
   self,
   world: World,
   exploration: Exploration,
+  first_waves: FirstWaves?,
   area: AreaId,
   wave: Int,
 ) -> WayBack {
-  last = @labels_by_wave.size
+  last = @last_wave()
   if @are_joined(area, world.start, wave) { return :open }
   if not @are_joined(area, world.start, last) { return :missing }
+  if first_waves is some(known) {
+    return if known[area] is some(first) { :opens_in(first) } else { :too_early }
+  }
+
   pit = Pit {
     area,
     wave,

@@ -1,12 +1,16 @@
 import ./model { random_sketch }
 import ./parse { read_world }
 
-// The way back from the second area.
+// The way back from the second area, on which both searches have to agree.
 fn way_back_in(source: Str) -> WayBack {
   world = read_world(source)
   exploration = explore.explore(world)
   visit = exploration.visits[AreaId(1)] else panic("the second area is reached")
-  Regions(world, exploration).way_back(world, exploration, AreaId(1), visit.wave)
+  regions = Regions(world, exploration)
+  first_waves = trips.first_waves(world, exploration, regions)
+  way_back = regions.way_back(world, exploration, first_waves, AreaId(1), visit.wave)
+  expect regions.way_back(world, exploration, none, AreaId(1), visit.wave) == way_back
+  way_back
 }
 
 const pit = """

@@ -17,6 +17,10 @@ def run(lines, *options):
     return result.returncode, result.stdout, re.sub("(?m)^note: Testing a `require` .*\n", "", result.stderr)
 
 
+def times_noted(chart, note):
+    return " ".join(re.findall(">([^<]*)</text>", chart)).count(note)  # A long note is wrapped.
+
+
 def charms(count):
     return " + ".join(f"Charm {at}" for at in range(count))
 
@@ -89,8 +93,18 @@ def test_forking_drops_with_no_way_back():
     lines += [f"gate Climb: A280 -> A0 needs {' | '.join(f'X{at} + Y{at}' for at in range(1, 7))}"]
     lines += ["area Lost", f"gate Seal: Lost -> A0 needs {' + '.join(f'Z{at}' for at in range(7, 281))}"]
     code, chart, warnings = run(lines)
-    words = " ".join(re.findall(">([^<]*)</text>", chart))  # A long note is wrapped.
-    assert (code, warnings) == (0, "") and words.count("no way back if entered this early") == 292
+    assert (code, warnings) == (0, "") and times_noted(chart, "no way back if entered this early") == 292
+
+
+def test_ten_abilities_leave_no_doubt():
+    # Each floor's rooms drop into all those of the next. Nine floors can't give her all ten keys.
+    floors = [["Top"], *([f"F{floor}R{at}" for at in range(32)] for floor in range(9)), ["Bottom"]]
+    lines = ["start Top", "area Top", "area Bottom"]
+    lines += [f"area {room}: Charm {at % 10}" for floor in floors[1:-1] for at, room in enumerate(floor)]
+    lines += [f"drop {upper} -> {lower}" for pair in zip(floors, floors[1:]) for upper in pair[0] for lower in pair[1]]
+    code, chart, warnings = run([*lines, f"gate Climb: Bottom -> Top needs {charms(10)}"])
+    assert code == 0 and times_noted(chart, "no way back if entered this early") == 289
+    assert warnings.count(" leaves no way back\n") == 289 and "may" not in warnings
 
 
 def test_listing_thousands_of_gates():
@@ -111,4 +125,5 @@ test_the_limit()
 test_hundreds_of_required_abilities()
 test_every_room_joined_to_every_other()
 test_forking_drops_with_no_way_back()
+test_ten_abilities_leave_no_doubt()
 test_listing_thousands_of_gates()

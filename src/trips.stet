@@ -1,0 +1,184 @@
+// Follows every trip from the start into a pit and back, to find the first wave that allows one.
+// She has the finds of earlier waves and those that she walks past, and never respawns. What she
+// can do next depends only on where she is and what she holds, so all the pits share one search.
+
+import bitset { BitSet }
+import ./explore { Exploration }
+import ./gates
+import ./regions { Regions }
+import ./world { AreaId, Exit, GateId, World, bits_of }
+
+// Each ability can double the situations, so this many make at most 1,024 for each area.
+const few_abilities = 10
+
+// For each pit, the first wave that allows a trip, or none if no wave does.
+pub type FirstWaves = Map<AreaId, Int?>
+
+type KeySet { keys: BitSet, first_wave: Int }
+
+// A room is a region of the first wave, so no gate divides it. Its first area stands for it.
+type Rooms {
+  of_area: SideTable<AreaId, AreaId>,
+  keys: SideTable<AreaId, BitSet>,
+  exits: SideTable<AreaId, List<Exit>>,
+  key_sets: SideTable<GateId, List<KeySet>>,  // Those that are ever complete, earliest first.
+}
+
+fn Rooms.new(world: World, exploration: Exploration, regions: Regions) -> Rooms {
+  var rooms = Rooms {
+    of_area: regions.first_areas(1),
+    keys: SideTable.filled(world.areas, BitSet.new()),
+    exits: SideTable.filled(world.areas, []),
+    key_sets: SideTable.filled_by(world.gates, gate => {
+      gate.key_sets
+        .filter_map(keys => KeySet {
+          keys: bits_of(keys),
+          first_wave: try gates.ready_wave(exploration, keys),
+        })
+        .sorted_by(key_set => key_set.first_wave)
+    }),
+  }
+
+  abilities = world.abilities()
+  for id: AreaId, area in world.areas {
+    room = rooms.of_area[id]
+    rooms.keys[room].add_all(bits_of(area.finds.filter(find => abilities.has(find))))
+    for exit in area.exits {
+      to = rooms.of_area[exit.to]
+      if to != room { rooms.exits[room].push(Exit { to, gate: exit.gate }) }
+    }
+  }
+
+  rooms
+}
+
+// The first wave in which she could pass the exit with what she holds.
+fn Rooms.passing_wave(self, exit: Exit, held: BitSet) -> Int? {
+  gate = exit.gate else return 1
+  @key_sets[gate].first_where(key_set => held.has_all(key_set.keys))?.first_wave
+}
+
+type Situation { room: AreaId, held: Size }
+type Step { from: Size, first_wave: Int }
+
+// A situation, and what she holds in it, are each numbered by their position in a set.
+type Search {
+  holdings: Set<List<u64>> = Set(),
+  situations: Set<Situation> = Set(),
+  steps_into: List<List<Step>> = [],  // For each situation.
+  followed: Size = 0,                 // The situations before this one have been followed.
+  at_home: List<Size> = [],
+}
+
+fn Search.held_in(self, situation: Situation) -> BitSet {
+  BitSet.of_words(copy @holdings.key_at(situation.held))
+}
+
+fn Search.number_of(edit self, situation: Situation) -> Size {
+  if @situations.position(situation) is some(known) { return known }
+  @situations.add(situation)
+  @steps_into.push([])
+  @situations.size - 1
+}
+
+// Returns the number of the situation in which she has picked up the room's keys.
+fn Search.enter(edit self, rooms: Rooms, room: AreaId, take held: BitSet) -> Size {
+  held.add_all(rooms.keys[room])
+  known = @holdings.position(held.key())
+  if known is none { @holdings.add(held.key()) }
+  @number_of(Situation { room, held: known else @holdings.size - 1 })
+}
+
+// Takes every step that's open by the `last` wave from the new situations, until she's home.
+fn Search.follow(edit self, rooms: Rooms, last: Int, is_home: fn(AreaId) -> Bool) {
+  while @followed < @situations.size {
+    from = @followed
+    @followed += 1
+    situation = @situations.key_at(from)
+    if is_home(situation.room) {
+      @at_home.push(from)
+      continue
+    }
+
+    held = @held_in(situation)
+    for exit in rooms.exits[situation.room] {
+      first_wave = rooms.passing_wave(exit, held) else continue
+      if first_wave > last { continue }
+      to = if held.has_all(rooms.keys[exit.to]) {
+        @number_of(Situation { room: exit.to, held: situation.held })
+      } else {
+        @enter(rooms, exit.to, copy held)
+      }
+
+      @steps_into[to].push(Step { from, first_wave })
+    }
+  }
+}
+
+// For each situation, the first wave in which she can get home from it. It searches back from home.
+fn Search.waves_home(self, last: Int) -> List<Int?> {
+  var waves = List<Int?>.filled(@situations.size, none)
+  var pending = List.filled(last + 1, List<Size>())
+  pending[1] = @at_home
+  for wave in 1..=last {
+    while pending[wave].pop() is some(to) {
+      if waves[to] is not none { continue }
+      waves[to] = wave
+      for step in @steps_into[to] { pending[max(wave, step.first_wave)].push(step.from) }
+    }
+  }
+
+  waves
+}
+
+// Every situation that she can walk to from the start in this wave.
+fn ways_in(
+  world: World,
+  exploration: Exploration,
+  regions: Regions,
+  rooms: Rooms,
+  wave: Int,
+) -> Search {
+  var held = bits_of(world.abilities().keys().filter(key => exploration.holds([key], wave)))
+  for area in world.area_ids() {
+    if regions.are_joined(area, world.start, wave) { held.add_all(rooms.keys[area]) }
+  }
+
+  var search = Search {}
+  _ = search.enter(rooms, rooms.of_area[world.start], held)
+  search.follow(rooms, wave, _ => false)
+  search
+}
+
+// Returns none if the world has too many abilities.
+pub fn first_waves(world: World, exploration: Exploration, regions: Regions) -> FirstWaves? {
+  if world.abilities().size > few_abilities { return none }
+  rooms = Rooms(world, exploration, regions)
+  last = regions.last_wave()
+  var ways_out = Search {}
+
+  // The situations in which she can enter each pit's room.
+  var arrivals = Map<AreaId, List<Size>>()
+
+  // The waves come in order. Home only grows, so a way out that ends there serves later pits too.
+  for wave, pits in regions.pits_by_wave(world, exploration) {
+    entering = ways_in(world, exploration, regions, rooms, wave)
+    for situation in entering.situations {
+      if pits.has(situation.room) {
+        number = ways_out.enter(rooms, situation.room, entering.held_in(situation))
+        arrivals.get_or_insert(situation.room, []).push(number)
+      }
+    }
+
+    ways_out.follow(rooms, last, room => regions.are_joined(room, world.start, wave))
+  }
+
+  waves_home = ways_out.waves_home(last)
+  var waves = FirstWaves()
+  for area in world.area_ids() {
+    numbers = arrivals.get(rooms.of_area[area]) else continue
+    waves[area] = numbers.filter_map(number => waves_home[number]).min()
+  }
+
+  waves
+}
