@@ -1,4 +1,5 @@
 import server/scenarios { CommandResult, check_all_or_nothing, read_file, run_command, write_file }
+import ./colors
 import ./drawing
 import ./model { random_sketch }
 import ./player { random_game }
@@ -47,9 +48,9 @@ test "there's a warning for each of the model's traps, and no other" (seed: u64)
   })
 }
 
-// At each fork a player can have one of two keys, and the climb needs both keys of some fork.
-fn forks(count: Int) -> Text {
-  var source = "start A0\narea A0\n"
+// At each fork a player can have one of two keys.
+fn forking_drops(count: Int) -> Text {
+  var source = "area A0\n"
   for at in 1..=count {
     source.add("area A{at}\narea L{at}: X{at}\narea R{at}: Y{at}\n")
     for side in ["L{at}", "R{at}"] {
@@ -57,8 +58,13 @@ fn forks(count: Int) -> Text {
     }
   }
 
+  source
+}
+
+// The climb needs both keys of some fork.
+fn forks(count: Int) -> Text {
   pairs = List.filled_by(count, at => "X{at + 1} + Y{at + 1}")
-  "{source}gate Climb: A{count} -> A0 needs {pairs.join(" | ")}\n"
+  "start A0\n{forking_drops(count)}gate Climb: A{count} -> A0 needs {pairs.join(" | ")}\n"
 }
 
 test "a pit with too many routes to try gets a warning that says it may be a trap" with scenarios {
@@ -464,5 +470,32 @@ test "a hub isn't red for having many pits that she can climb out of" with scena
     expect notes_of(chart.stdout, "Right") == "no way back if entered this early"
     expect chart.stderr == "keys-and-gates: warning: entering Right in wave 1 leaves no way back\n"
     expect chart.exit_code == 0
+  })
+}
+
+// The climb opens in wave 2 for one route through the forks, and the lift in wave 3 for them all.
+fn climb_and_lift(count: Int) -> Text {
+  keys = ["X", "Y"].map(side => List.filled_by(count, at => "{side}{at + 1}").join(" + "))
+  """
+    start Top
+    area Top: Torch
+    area Shed: Pass
+    area Lost
+    drop Top -> A0
+    {forking_drops(count)}
+    gate Dark: A{count} <-> Shed needs Torch
+    gate Lift: A{count} -> Top needs Pass
+    gate Climb: A{count} -> Top needs {keys[1]}
+    gate Seal: Lost -> Top needs {keys[0]}
+    """
+}
+
+test "a way back isn't given too late as if it were certain" with scenarios {
+  set_time_limit(120s)
+  with_tool(() => {
+    chart = run_command("", input: climb_and_lift(10))
+    expect notes_of(chart.stdout, "A0") == "way back opens by wave 3"
+    expect chart.exit_code == 0 and chart.stderr == ""
+    expect drawing.read(chart.stdout).boxes.all(box => box.outline != colors.danger)
   })
 }
