@@ -1,5 +1,6 @@
+import ./escape
 import ./explore
-import ./model { Sketch, random_hub, random_pits, random_sketch }
+import ./model { Sketch, random_hub, random_lift, random_pits, random_sketch }
 import ./parse { read_world }
 
 const source = """
@@ -75,13 +76,13 @@ fn check_ways_back(sketch: Sketch) -> List<Text> {
 }
 
 // What each area's box would say in a world that's too large to follow every trip in.
-fn notes_from_each_pit(sketch: Sketch) -> List<Text> {
+fn notes_from_each_pit(sketch: Sketch, patience: Size = escape.max_dead_ends) -> List<Text> {
   world = read_world(sketch.source())
   exploration = explore.explore(world)
   merged = regions.Regions(world, exploration)
   world.area_ids().map(area => {
     visit = exploration.visits[area] else return ""
-    words_of(merged.way_back(world, exploration, none, area, visit.wave))
+    words_of(merged.way_back(world, exploration, none, area, visit.wave, patience))
   })
 }
 
@@ -107,4 +108,32 @@ test "with ten abilities, no way back is in doubt, whatever the order of the lin
 test "the same goes for a fixed set of hubs, since few random ones have thousands of routes" {
   set_time_limit(120s)
   for seed in 70..105 { _ = check_ways_back(random_hub(u64(seed))) }
+}
+
+// However soon the search gives up, a note is the model's, or else it owns up to its doubt.
+fn check_doubts(sketch: Sketch) -> List<Text> {
+  truths = sketch.areas.map(area => sketch.way_back(area))
+  [1, 2, 3].flat_map(patience => {
+    notes = notes_from_each_pit(sketch, Size(patience))
+    for at, note in notes {
+      if note.strip_prefix("way back opens by wave ")?.to_int() is some(latest) {
+        expect truths[at].strip_prefix("way back opens in wave ")?.to_int() is some(first)
+          and first <= latest
+      } else if note != "may have no way back" {
+        expect note == truths[at]
+      }
+    }
+
+    notes
+  })
+}
+
+test "a way back that opens in a wave opens in no earlier one, if the search gives up" (seed: u64) {
+  _ = check_doubts(random_lift(seed))
+}
+
+test "the same goes for a fixed set of worlds, which has both kinds of doubt" {
+  set_time_limit(120s)
+  notes = List.filled_by(100, seed => check_doubts(random_lift(u64(seed)))).flat_map(it => it)
+  expect notes.has("may have no way back") and notes.has("way back opens by wave 3")
 }

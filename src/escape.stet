@@ -7,7 +7,7 @@ import ./explore { Exploration }
 import ./world { AreaId, Exit, FindId, World, bits_of }
 
 // Each fork can double the routes to try, so the search gives up after this many have failed.
-const max_dead_ends = 1000
+pub const max_dead_ends = 1000
 
 pub type Outcome = escapes | trapped | undecided
 
@@ -17,6 +17,7 @@ pub data Pit {
   wave: Int,
   is_home: SideTable<AreaId, Bool>,  // Whether an area is freely connected with the start.
   entrances: graph.Graph,            // The exits that are open, turned around.
+  patience: Size,  // How many routes may fail before a search gives up.
 }
 
 // Both halves of her trip are traced from the pit, so the way in is traced backward.
@@ -136,7 +137,7 @@ pub fn Pit.escape(self, world: World, exploration: Exploration, last: Int) -> Ou
   // Many routes pass the same point with the same gates open, so its latest outlook is kept.
   var outlooks = Map<(AreaId, Leg), Outlook>()
   while pending.pop() is some(player) {
-    if dead_ends == max_dead_ends { return :undecided }
+    if dead_ends == @patience { return :undecided }
     point = (player.area, player.leg)
     if not (outlooks.get(point) is some(known) and known.holds_for(world, player)) {
       outlooks[point] = @outlook(world, exploration, wanted, player)

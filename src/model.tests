@@ -130,6 +130,26 @@ pub fn random_hub(seed: u64) -> Sketch {
   sketch
 }
 
+// A world of forks with a sure but late way back, which is a lift beyond a chain of doors.
+pub fn random_lift(seed: u64) -> Sketch {
+  var rng = random.new(seed), sketch = random_pits(seed)
+  var from = copy sketch.areas[sketch.areas.size - 1]
+  sketch.finds.push((sketch.start, "D0"))
+  doors = 1 + rng.below(5)
+  for at in 0..=doors {
+    to: Text = if at < doors { "S{at}" } else { sketch.start }
+    sketch.links.push(Link { name: "Door{at}", from, to, is_one_way: at == doors, key_sets: [["D{at}"]] })
+    if at < doors {
+      sketch.areas.push(to)
+      sketch.finds.push((to, "D{at + 1}"))
+    }
+
+    from = to
+  }
+
+  sketch
+}
+
 pub fn Sketch.finds_in(self, area: Str) -> List<Text> {
   @finds.filter(find => find.0 == area).map(find => find.1)
 }

@@ -96,6 +96,7 @@ pub fn Regions.way_back(
   first_waves: FirstWaves?,
   area: AreaId,
   wave: Int,
+  patience: Size = escape.max_dead_ends,
 ) -> WayBack {
   last = @last_wave()
   if @are_joined(area, world.start, wave) { return :open }
@@ -109,6 +110,7 @@ pub fn Regions.way_back(
     wave,
     is_home: SideTable.filled_by(world.area_ids(), other => @are_joined(other, world.start, wave)),
     entrances: open_exits(world, exploration, wave).reversed(),
+    patience,
   }
 
   match pit.escape(world, exploration, last) {
