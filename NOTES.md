@@ -19,6 +19,7 @@
 11. The list and the picture agree on the wave of every area and every gate.
 12. Without `--list`, every answer is as it was before there was a list, but for the help that names it.
 13. With ten abilities or fewer, no box's way back is left in doubt.
+14. A box that says its way back opens "in" a wave names the first wave that allows it.
 
 ## Other rules
 - The waves and "bypassable" assume respawns, and go on past the ending. Walks do neither, so
@@ -37,8 +38,8 @@
 - A way back counts if one walk from the start to the box and back, with no respawn, passes all the
   keys that it needs, apart from those of earlier waves. Its wave is the first that allows such a
   walk. If there's none, the box says "no way back if entered this early".
-- With more than ten abilities, if 1,000 such walks have failed and more are left to try, the box
-  says "may have no way back".
+- With more than ten abilities, the search gives up on a wave if 1,000 such walks have failed and
+  more are left to try. If that's the last wave, the box says "may have no way back".
 - Without an ending, each red box gets a warning on standard error. With one, each softlock does, in
   the report's order. The exit code is still 0.
 - A softlock leads into the box that has its second area, even if its first is in that box too. A box

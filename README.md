@@ -41,8 +41,11 @@ assume that she can go back to any area that she has reached, as with a respawn.
 - **Rounded boxes** are a wave's new areas, merged where they're freely connected with no gate
   between them. Colored finds are abilities. A box that's cut off by a drop says when its way back
   opens, or that there's none that one player can walk without a respawn. That makes it red, in a
-  world without an ending. With ten abilities or fewer, the note is always certain. With more, the
-  search may give up, and then the box says "may have no way back", and counts as having none.
+  world without an ending.
+- **"Way back opens in wave 3"** names the first wave that allows it. With ten abilities or fewer,
+  no way back is left in doubt. With more, the search may give up. If it has found a way back, but
+  gave up on an earlier wave, the box says "way back opens **by** wave 3", with no red and no warning.
+  If it has found none, the box says "may have no way back", and counts as having none.
 - **Gates** hang beneath the abilities that open them. A gray key isn't used, since its key set is
   complete too late, or the gate never opens. A gate with no line below it leads nowhere new.
 - **Dashed gates** are bypassable: both sides can still be reached if that one gate is walled up.

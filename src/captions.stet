@@ -38,6 +38,7 @@ fn way_back_note(way_back: WayBack, color: Str) -> List<List<Label>> {
   match way_back {
     :open => []
     :opens_in(wave) => paragraph(:note, "way back opens in wave {wave}", color)
+    :opens_by(wave) => paragraph(:note, "way back opens by wave {wave}", color)
     :too_early => paragraph(:note, "no way back if entered this early", color)
     :undecided => paragraph(:note, "may have no way back", color)
     :missing => paragraph(:note, "no way back", color)

@@ -135,5 +135,5 @@ test "a way back that opens in a wave opens in no earlier one, if the search giv
 test "the same goes for a fixed set of worlds, which has both kinds of doubt" {
   set_time_limit(120s)
   notes = List.filled_by(100, seed => check_doubts(random_lift(u64(seed)))).flat_map(it => it)
-  expect notes.has("may have no way back") and notes.has("way back opens by wave 3")
+  expect notes.has("may have no way back") and notes.has("way back opens by wave 6")
 }

@@ -17,7 +17,7 @@ pub data Pit {
   wave: Int,
   is_home: SideTable<AreaId, Bool>,  // Whether an area is freely connected with the start.
   entrances: graph.Graph,            // The exits that are open, turned around.
-  patience: Size,  // How many routes may fail before a search gives up.
+  patience: Size,                    // How many routes may fail before a search gives up.
 }
 
 // Both halves of her trip are traced from the pit, so the way in is traced backward.

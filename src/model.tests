@@ -138,7 +138,14 @@ pub fn random_lift(seed: u64) -> Sketch {
   doors = 1 + rng.below(5)
   for at in 0..=doors {
     to: Text = if at < doors { "S{at}" } else { sketch.start }
-    sketch.links.push(Link { name: "Door{at}", from, to, is_one_way: at == doors, key_sets: [["D{at}"]] })
+    sketch.links.push(Link {
+      name: "Door{at}",
+      from,
+      to,
+      is_one_way: at == doors,
+      key_sets: [["D{at}"]],
+    })
+
     if at < doors {
       sketch.areas.push(to)
       sketch.finds.push((to, "D{at + 1}"))

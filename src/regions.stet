@@ -2,7 +2,7 @@
 // Regions merge as gates open. The one that has the start is the main region.
 
 import graph
-import ./escape { Pit }
+import ./escape { Outcome, Pit }
 import ./explore { Exploration }
 import ./trips { FirstWaves }
 import ./world { AreaId, GateId, World }
@@ -13,7 +13,8 @@ pub type Regions { labels_by_wave: List<List<u32>> }
 // How a player gets back to the start from an area that she has just reached for the first time.
 pub type WayBack =
   | open
-  | opens_in(Int)  // One trip there and back can pick up all that opens it.
+  | opens_in(Int)  // The first wave in which one trip there and back can pick up all that opens it.
+  | opens_by(Int)  // A trip can in this wave, but an earlier one had too many to try.
   | too_early      // It opens later, but no such trip can.
   | undecided      // There were too many trips to try.
   | missing
@@ -119,13 +120,23 @@ pub fn Regions.way_back(
     :escapes => {}
   }
 
+  // A wave that allows no trip rules out all those before it.
+  var ruled_out = wave, found = last
   for later in wave + 1..last {
-    if @are_joined(area, world.start, later) and pit.escape(world, exploration, later) is :escapes {
-      return :opens_in(later)
+    outcome: Outcome = if @are_joined(area, world.start, later) {
+      pit.escape(world, exploration, later)
+    } else {
+      :trapped
+    }
+
+    if outcome is :trapped { ruled_out = later }
+    if outcome is :escapes {
+      found = later
+      break
     }
   }
 
-  :opens_in(last)
+  if found == ruled_out + 1 { :opens_in(found) } else { :opens_by(found) }
 }
 
 // Returns the side of a gate that has no other route to the start, even with every find in hand.
