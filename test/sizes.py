@@ -1,5 +1,6 @@
 #!/usr/bin/env python3
 # Runs the built program on worlds of a few hundred areas and up to 200,000 situations.
+import hashlib
 import os
 import re
 import subprocess
@@ -9,7 +10,7 @@ def run(lines, *options):
     """Counts the processor's time and not the clock's, since other scripts run alongside."""
     before = sum(os.times()[2:4])
     command = [os.environ["PROGRAM"], *options]
-    result = subprocess.run(command, input="\n".join(lines), capture_output=True, text=True)
+    result = subprocess.run(command, input="\n".join(lines), capture_output=True, text=True, timeout=60)
     seconds = sum(os.times()[2:4]) - before
     assert seconds < 10, f"it took {seconds:.1f} s"
 
@@ -19,6 +20,10 @@ def run(lines, *options):
 
 def times_noted(chart, note):
     return " ".join(re.findall(">([^<]*)</text>", chart)).count(note)  # A long note is wrapped.
+
+
+def digest(chart):
+    return hashlib.sha256(chart.encode()).hexdigest()[:32]
 
 
 def charms(count):
@@ -96,6 +101,35 @@ def test_forking_drops_with_no_way_back():
     assert (code, warnings) == (0, "") and times_noted(chart, "no way back if entered this early") == 292
 
 
+def test_a_chain_of_doors():
+    lines = ["start Sky", "end R300", "area Sky", "area R0: K0", "drop Sky -> R0"]
+    for at in range(1, 301):
+        lines += [f"area R{at}: K{at}", f"gate Door {at}: R{at - 1} <-> R{at} needs K{at - 1}"]
+    lines += ["area Well: Pass", "drop R150 -> Well", "gate Lift: R0 -> Sky needs Pass | K299"]
+    code, chart, warnings = run(lines)
+    assert (code, warnings) == (0, "keys-and-gates: warning: softlock: R150 -> Well\n")
+    assert digest(chart) == "bee825e671f6a5eb965737fa425c89dd"  # As it was when it took minutes.
+
+
+def forks_and_vaults(forks, length, end):
+    """Each route through the forks opens its own choice of vaults, and none opens the climb."""
+    lines = ["start A0", f"end A{end}", "area A0", "area Lost"]
+    for at in range(1, forks + 1):
+        lines += [f"area A{at}", f"area V{at}", f"gate Vault {at}: A{length - 1} <-> V{at} needs X{at}"]
+        for side in "XY":
+            room = f"{side} Room {at}"
+            lines += [f"area {room}: {side}{at}", f"drop A{at - 1} -> {room}", f"drop {room} -> A{at}"]
+    lines += [f"area A{at}: Z{at}\ndrop A{at - 1} -> A{at}" for at in range(forks + 1, length + 1)]
+    lines += [f"gate Climb: A{length} -> A0 needs {' | '.join(f'X{at} + Y{at}' for at in range(1, forks + 1))}"]
+    return lines + [f"gate Seal: Lost -> A0 needs {' + '.join(f'Z{at}' for at in range(forks + 1, length + 1))}"]
+
+
+def test_forks_with_vaults():
+    code, chart, warnings = run(forks_and_vaults(9, length=250, end=250))
+    assert (code, warnings) == (0, "")
+    assert digest(chart) == "350a72b9aff0f5431fdd944ef7fe7f7e"  # As it was when it took minutes.
+
+
 def test_ten_abilities_leave_no_doubt():
     # Each floor's rooms drop into all those of the next. Nine floors can't give her all ten keys.
     floors = [["Top"], *([f"F{floor}R{at}" for at in range(32)] for floor in range(9)), ["Bottom"]]
@@ -125,5 +159,7 @@ test_the_limit()
 test_hundreds_of_required_abilities()
 test_every_room_joined_to_every_other()
 test_forking_drops_with_no_way_back()
+test_a_chain_of_doors()
+test_forks_with_vaults()
 test_ten_abilities_leave_no_doubt()
 test_listing_thousands_of_gates()
