@@ -2,6 +2,7 @@
 # Runs the built program on worlds of a few hundred areas and up to 200,000 situations.
 import hashlib
 import os
+import random
 import re
 import subprocess
 
@@ -130,6 +131,46 @@ def test_forks_with_vaults():
     assert digest(chart) == "350a72b9aff0f5431fdd944ef7fe7f7e"  # As it was when it took minutes.
 
 
+def long_descent(rng):
+    """Runs of drops and doors, with forks, vaults and wells among them, and two ways back up."""
+    length = 240
+    forks = rng.sample(range(1, rng.choice([20, length])), rng.choice([0, 6, 9]))
+    wells = rng.sample(range(length), rng.choice([1, 5, 25]))
+    lines = ["start Sky", f"end A{length}", "area Sky", "area Lost", "area A0: K0", "drop Sky -> A0"]
+    for at in range(1, length + 1):
+        above, below = f"A{at - 1}", f"A{at}"
+        door = f"gate Door: {above} -> {below} needs K{at - 1}"
+        if at % 120 == 1:
+            style = rng.randrange(5)
+        lines += [f"area {below}: K{at}"]
+        if at in forks:
+            lines += [f"area V{at}", f"gate Vault: A{length - 1} <-> V{at} needs X{at}"]
+            lines += [f"area {side}{at}: {side}{at}\ndrop {above} -> {side}{at}\ndrop {side}{at} -> {below}" for side in "XY"]
+        else:
+            lines += [[
+                f"drop {above} -> {below}",
+                f"area B{at}\ndrop {above} -> B{at}\npath B{at} <-> {below}",
+                door,
+                door.replace("->", "<->"),
+                f"{door}\ndrop {below} -> {above}",
+            ][style]]
+    lines += [f"area Well {at}: Pass {at}\ndrop A{at} -> Well {at}" for at in wells]
+    too_early = [f"X{at} + Y{at}" for at in forks] + [f"Pass {at}" for at in wells]
+    lines += [f"gate Climb: A{at} -> Sky needs {' | '.join(too_early)}" for at in [0, length]]
+    lines += [f"gate Lift: A{rng.choice([0, length])} -> Sky needs K{length - 1}"]
+    return lines + [f"gate Seal: Lost -> Sky needs {' + '.join(f'K{at}' for at in range(length))}"]
+
+
+def test_descents_within_the_limit_are_quick_and_certain():
+    worlds = [long_descent(random.Random(seed)) for seed in range(24)]
+    within = [lines for lines in worlds if run(lines, "--check")[0] != 4]
+    assert len(within) > 12
+    for lines in within:
+        code, chart, _ = run(lines)
+        assert code == 0 and times_noted(chart, "way back") > 0
+        assert times_noted(chart, "may have no way back") == times_noted(chart, "opens by wave") == 0
+
+
 def test_ten_abilities_leave_no_doubt():
     # Each floor's rooms drop into all those of the next. Nine floors can't give her all ten keys.
     floors = [["Top"], *([f"F{floor}R{at}" for at in range(32)] for floor in range(9)), ["Bottom"]]
@@ -161,5 +202,6 @@ test_every_room_joined_to_every_other()
 test_forking_drops_with_no_way_back()
 test_a_chain_of_doors()
 test_forks_with_vaults()
+test_descents_within_the_limit_are_quick_and_certain()
 test_ten_abilities_leave_no_doubt()
 test_listing_thousands_of_gates()
