@@ -38,8 +38,10 @@
 - A way back counts if one walk from the start to the box and back, with no respawn, passes all the
   keys that it needs, apart from those of earlier waves. Its wave is the first that allows such a
   walk. If there's none, the box says "no way back if entered this early".
-- With more than ten abilities, the search gives up on a wave if 1,000 such walks have failed and
-  more are left to try. If that's the last wave, the box says "may have no way back".
+- Every such walk is followed, unless there are more than ten abilities and one wave's walks in, or
+  out, have about 600,000 situations. Then each box gets a search of its own, which gives up on a
+  wave if 1,000 walks have failed and more are left to try. If that's the last wave, the box says
+  "may have no way back".
 - Without an ending, each red box gets a warning on standard error. With one, each softlock does, in
   the report's order. The exit code is still 0.
 - A softlock leads into the box that has its second area, even if its first is in that box too. A box

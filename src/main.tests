@@ -71,8 +71,9 @@ test "a pit with too many routes to try gets a warning that says it may be a tra
   set_time_limit(120s)
   with_tool(() => {
     expect run_command("", input: forks(3)).stderr.contains("A3 in wave 1 leaves no way back")
-    many = run_command("", input: forks(10))
-    expect many.stderr.contains("A10 in wave 1 may leave no way back")
+    expect run_command("", input: forks(10)).stderr.contains("A10 in wave 1 leaves no way back")
+    many = run_command("", input: forks(20))
+    expect many.stderr.contains("A20 in wave 1 may leave no way back")
     expect many.stdout.contains(">may have no way back<") and not many.stdout.contains("back opens")
   })
 }
@@ -492,9 +493,10 @@ fn climb_and_lift(count: Int) -> Text {
 
 test "a way back isn't given too late as if it were certain" with scenarios {
   set_time_limit(120s)
+  (count, note) = each((10, "way back opens in wave 2"), (20, "way back opens by wave 3"))
   with_tool(() => {
-    chart = run_command("", input: climb_and_lift(10))
-    expect notes_of(chart.stdout, "A0") == "way back opens by wave 3"
+    chart = run_command("", input: climb_and_lift(count))
+    expect notes_of(chart.stdout, "A0") == note
     expect chart.exit_code == 0 and chart.stderr == ""
     expect drawing.read(chart.stdout).boxes.all(box => box.outline != colors.danger)
   })

@@ -76,13 +76,17 @@ pub fn Regions.first_areas(self, wave: Int) -> SideTable<AreaId, AreaId> {
 }
 
 // A pit is cut off from the start in the wave that first reaches it, and joins it in a later one.
-pub fn Regions.pits_by_wave(self, world: World, exploration: Exploration) -> Map<Int, Set<AreaId>> {
-  var pits = Map<Int, Set<AreaId>>()
+pub fn Regions.pits_by_wave(
+  self,
+  world: World,
+  exploration: Exploration,
+) -> Map<Int, List<AreaId>> {
+  var pits = Map<Int, List<AreaId>>()
   for area in exploration.order {
     if exploration.visits[area] is some(visit)
         and not @are_joined(area, world.start, visit.wave)
         and @are_joined(area, world.start, @last_wave()) {
-      pits.get_or_insert(visit.wave, Set()).add(area)
+      pits.get_or_insert(visit.wave, []).push(area)
     }
   }
 

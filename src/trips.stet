@@ -11,12 +11,21 @@ import ./world { AreaId, Exit, GateId, World, bits_of }
 // Each ability can double the situations, so this many make at most 1,024 for each area.
 const few_abilities = 10
 
+// With more, it gives up if one wave's ways in, or its ways out, take this much effort. Trying an
+// exit counts for one. That allows three times the situations that `--check` does, or as many among
+// hundreds of areas that all drop into one another.
+const max_effort = 60_000_000
+const effort_of_situation = 100
+
+type TooManyTrips {}
+
 // For each pit, the first wave that allows a trip, or none if no wave does.
 pub type FirstWaves = Map<AreaId, Int?>
 
 type KeySet { keys: BitSet, first_wave: Int }
 
-// A room is a region of the first wave, so no gate divides it. Its first area stands for it.
+// A room is a region of some wave, in which she takes every key at once. Its first area stands for
+// it.
 type Rooms {
   of_area: SideTable<AreaId, AreaId>,
   keys: SideTable<AreaId, BitSet>,
@@ -24,9 +33,9 @@ type Rooms {
   key_sets: SideTable<GateId, List<KeySet>>,  // Those that are ever complete, earliest first.
 }
 
-fn Rooms.new(world: World, exploration: Exploration, regions: Regions) -> Rooms {
+fn Rooms.new(world: World, exploration: Exploration, regions: Regions, wave: Int) -> Rooms {
   var rooms = Rooms {
-    of_area: regions.first_areas(1),
+    of_area: regions.first_areas(wave),
     keys: SideTable.filled(world.areas, BitSet.new()),
     exits: SideTable.filled(world.areas, []),
     key_sets: SideTable.filled_by(world.gates, gate => {
@@ -59,7 +68,7 @@ fn Rooms.passing_wave(self, exit: Exit, held: BitSet) -> Int? {
 }
 
 type Situation { room: AreaId, held: Size }
-type Step { from: Size, first_wave: Int }
+type Step { from: u32, first_wave: u32 }
 
 // A situation, and what she holds in it, are each numbered by their position in a set.
 type Search {
@@ -90,7 +99,9 @@ fn Search.enter(edit self, rooms: Rooms, room: AreaId, take held: BitSet) -> Siz
 }
 
 // Takes every step that's open by the `last` wave from the new situations, until she's home.
-fn Search.follow(edit self, rooms: Rooms, last: Int, is_home: fn(AreaId) -> Bool) {
+fn Search.follow(edit self, rooms: Rooms, last: Int, limit: Int?, is_home: fn(AreaId) -> Bool) {
+  known = @followed
+  var exits_tried = 0
   while @followed < @situations.size {
     from = @followed
     @followed += 1
@@ -110,8 +121,12 @@ fn Search.follow(edit self, rooms: Rooms, last: Int, is_home: fn(AreaId) -> Bool
         @enter(rooms, exit.to, copy held)
       }
 
-      @steps_into[to].push(Step { from, first_wave })
+      @steps_into[to].push(Step { from: u32(from), first_wave: u32(first_wave) })
     }
+
+    exits_tried += rooms.exits[situation.room].size
+    effort = exits_tried + effort_of_situation * (@situations.size - known)
+    if limit is some(most) and effort > most { fail TooManyTrips {} }
   }
 }
 
@@ -131,54 +146,56 @@ fn Search.waves_home(self, last: Int) -> List<Int?> {
   waves
 }
 
-// Every situation that she can walk to from the start in this wave.
-fn ways_in(
+// The pits that share a room in their own wave, and each situation in which she can come to them.
+type Arrivals { pits: List<AreaId>, situations: List<Size> }
+
+fn Search.answer(self, arrivals: [Arrivals], last: Int, edit answers: FirstWaves) {
+  waves = @waves_home(last)
+  for arrival in arrivals {
+    first = arrival.situations.filter_map(situation => waves[situation]).min()
+    for pit in arrival.pits { answers[pit] = first }
+  }
+}
+
+// Returns none if it gives up, which it never does with few abilities.
+pub fn first_waves(
   world: World,
   exploration: Exploration,
   regions: Regions,
-  rooms: Rooms,
-  wave: Int,
-) -> Search {
-  var held = bits_of(world.abilities().keys().filter(key => exploration.holds([key], wave)))
-  for area in world.area_ids() {
-    if regions.are_joined(area, world.start, wave) { held.add_all(rooms.keys[area]) }
-  }
-
-  var search = Search {}
-  _ = search.enter(rooms, rooms.of_area[world.start], held)
-  search.follow(rooms, wave, _ => false)
-  search
-}
-
-// Returns none if the world has too many abilities.
-pub fn first_waves(world: World, exploration: Exploration, regions: Regions) -> FirstWaves? {
-  if world.abilities().size > few_abilities { return none }
-  rooms = Rooms(world, exploration, regions)
+  effort: Int = max_effort,
+) -> FirstWaves? {
+  limit: Int? = if world.abilities().size > few_abilities { effort } else { none }
+  rooms = Rooms(world, exploration, regions, 1)
   last = regions.last_wave()
-  var ways_out = Search {}
-
-  // The situations in which she can enter each pit's room.
-  var arrivals = Map<AreaId, List<Size>>()
+  var ways_out = Search {}, arrivals = List<Arrivals>(), answers = FirstWaves()
 
   // The waves come in order. Home only grows, so a way out that ends there serves later pits too.
   for wave, pits in regions.pits_by_wave(world, exploration) {
-    entering = ways_in(world, exploration, regions, rooms, wave)
-    for situation in entering.situations {
-      if pits.has(situation.room) {
-        number = ways_out.enter(rooms, situation.room, entering.held_in(situation))
-        arrivals.get_or_insert(situation.room, []).push(number)
-      }
+    rooms_then = Rooms(world, exploration, regions, wave)
+    home = rooms_then.of_area[world.start]
+    earlier = world.abilities().keys().filter(key => exploration.holds([key], wave))
+    var ways_in = Search {}
+    _ = ways_in.enter(rooms_then, home, bits_of(earlier))
+    ways_in.follow(rooms_then, wave, limit, _ => false) catch _ { return none }
+
+    entries = ways_in.situations.keys().group_by(situation => situation.room)
+    for room, areas in pits.group_by(pit => rooms_then.of_area[pit]) {
+      situations = entries[room].map(entry => ways_out.enter(rooms, room, ways_in.held_in(entry)))
+      arrivals.push(Arrivals { pits: areas, situations })
     }
 
-    ways_out.follow(rooms, last, room => regions.are_joined(room, world.start, wave))
+    ways_out.follow(rooms, last, limit, room => rooms_then.of_area[room] == home) catch _ {
+      return none
+    }
+
+    // Later waves may share none of these situations, so only so many are kept.
+    if ways_out.situations.size > effort / effort_of_situation {
+      ways_out.answer(arrivals, last, edit answers)
+      ways_out = Search {}
+      arrivals.clear()
+    }
   }
 
-  waves_home = ways_out.waves_home(last)
-  var waves = FirstWaves()
-  for area in world.area_ids() {
-    numbers = arrivals.get(rooms.of_area[area]) else continue
-    waves[area] = numbers.filter_map(number => waves_home[number]).min()
-  }
-
-  waves
+  ways_out.answer(arrivals, last, edit answers)
+  answers
 }

@@ -37,8 +37,7 @@ def mixed_world(dice):
 
 
 def forking_world(dice):
-    # Few routes, if any, have the keys to the climb. So the order in which they're tried decides
-    # whether the search for a way back gives up.
+    # Few routes, if any, have the keys to the climb. These were pinned again when their doubts were settled.
     count = 10 + dice.below(3)
     lines = ["start A0", "area A0"]
     for at in range(1, count + 1):
@@ -48,6 +47,15 @@ def forking_world(dice):
     pairs = [f"X{at} + Y{at} + Z{at}" for at in range(1, count + 1)]
     route = " + ".join(f"{'XY'[dice.below(2)]}{at}" for at in range(1, count + 1))
     return [*lines, f"gate Climb: A{count} -> A0 needs {' | '.join([*pairs, route])}"]
+
+
+def forking_world_with_ledges(dice):
+    # Ledges that she may skip make too many trips to follow them all. So the order in which each box
+    # tries its routes decides whether it gives up.
+    lines = forking_world(dice) + ["area Ledge 0: K0", "drop A10 -> Ledge 0", "area Lost"]
+    for at in range(1, 21):
+        lines += [f"area Ledge {at}: K{at}", *(f"drop Ledge {above} -> Ledge {at}" for above in range(at))]
+    return [*lines, f"gate Seal: Lost -> A0 needs {key_set(range(21))}"]
 
 
 def steep_world(dice):
@@ -76,7 +84,13 @@ def digest(make_world, count, notes):
 
 digests = [
     digest(mixed_world, 200, ["leaves no way back", "this early", "long return to", "bypassable via", "out of reach"]),
-    digest(forking_world, 8, ["may leave no way back", "way back opens"]),
+    digest(forking_world, 8, ["this early", "way back opens"]),
+    digest(forking_world_with_ledges, 8, ["may leave no way back", "way back opens"]),
     digest(steep_world, 20, ["may leave no way back", "this early"]),
 ]
-assert digests == ["e090868c99f025bf3d2c9b91fc9aac09", "e2835f2d68824bc948578a9f1daf13fd", "9ce906ca8b65ae9aa36ec3712091f327"], digests
+assert digests == [
+    "e090868c99f025bf3d2c9b91fc9aac09",
+    "f8c3d90a0520632abacfa6f49cd3cea6",
+    "74fd4f5bb61de11298fd5a41c2e3cd5b",
+    "9ce906ca8b65ae9aa36ec3712091f327",
+], digests
