@@ -124,23 +124,34 @@ pub fn Regions.way_back(
     :escapes => {}
   }
 
-  // A wave that allows no trip rules out all those before it.
-  var ruled_out = wave, found = last
-  for later in wave + 1..last {
-    outcome: Outcome = if @are_joined(area, world.start, later) {
+  narrow_down(wave, last, later => {
+    if @are_joined(area, world.start, later) {
       pit.escape(world, exploration, later)
     } else {
       :trapped
     }
+  })
+}
 
-    if outcome is :trapped { ruled_out = later }
-    if outcome is :escapes {
-      found = later
-      break
-    }
+// Halves the waves from one that fails a test to one that passes, and returns a wave that passes
+// just after one that fails.
+fn turning_wave(failing: Int, passing: Int, passes: fn(Int) -> Bool) -> Int {
+  var low = failing, high = passing
+  while low + 1 < high {
+    middle = (low + high) / 2
+    if passes(middle) { high = middle } else { low = middle }
   }
 
-  if found == ruled_out + 1 { :opens_in(found) } else { :opens_by(found) }
+  high
+}
+
+// She's trapped in one wave, and escapes in the `last`. If she's trapped in a wave, she is in all
+// those before it.
+fn narrow_down(trapped: Int, last: Int, outcome_in: fn(Int) -> Outcome) -> WayBack {
+  possible = turning_wave(trapped, last, wave => outcome_in(wave) is not :trapped)
+  if possible == last or outcome_in(possible) is :escapes { return :opens_in(possible) }
+  found = turning_wave(possible, last, wave => outcome_in(wave) is :escapes)
+  if outcome_in(found - 1) is :trapped { :opens_in(found) } else { :opens_by(found) }
 }
 
 // Returns the side of a gate that has no other route to the start, even with every find in hand.

@@ -101,6 +101,31 @@ test "ledges that can be skipped don't count as routes to try" {
   expect way_back_in("{source}{climb} + Rope") == :too_early
 }
 
+type Waves = Int where 0 <= it <= 12
+
+test "whichever waves are given up on, \"in\" is the first and \"by\" is no sooner" (
+  shut: Waves,
+  open: Waves,
+  doubts: u32,
+) {
+  (first, last) = (2 + shut, 2 + shut + open)
+  outcomes: List<Outcome> = List.filled_by(last + 1, wave => {
+    if wave < last and (doubts >> wave) & 1 == 1 {
+      :undecided
+    } else if wave < first {
+      :trapped
+    } else {
+      :escapes
+    }
+  })
+
+  match narrow_down(1, last, wave => outcomes[wave]) {
+    :opens_in(wave) => expect wave == first
+    :opens_by(wave) => expect outcomes[wave] is :escapes and outcomes[2..=first].has(:undecided)
+    else => panic("she can get back")
+  }
+}
+
 test "a gate can be the only way back" {
   world = read_world(
     "{pit}\npath Top <-> Attic\ngate A: Top <-> Pit needs Claw\ngate B: Top <-> Attic needs Claw"

@@ -102,14 +102,26 @@ def test_forking_drops_with_no_way_back():
     assert (code, warnings) == (0, "") and times_noted(chart, "no way back if entered this early") == 292
 
 
-def test_a_chain_of_doors():
-    lines = ["start Sky", "end R300", "area Sky", "area R0: K0", "drop Sky -> R0"]
-    for at in range(1, 301):
+def chain_of_doors(length, end):
+    lines = ["start Sky", f"end R{end}", "area Sky", "area R0: K0", "drop Sky -> R0"]
+    for at in range(1, length + 1):
         lines += [f"area R{at}: K{at}", f"gate Door {at}: R{at - 1} <-> R{at} needs K{at - 1}"]
-    lines += ["area Well: Pass", "drop R150 -> Well", "gate Lift: R0 -> Sky needs Pass | K299"]
-    code, chart, warnings = run(lines)
+    return lines + ["area Well: Pass", f"drop R{length // 2} -> Well", f"gate Lift: R0 -> Sky needs Pass | K{length - 1}"]
+
+
+def test_a_chain_of_doors():
+    code, chart, warnings = run(chain_of_doors(300, end=300))
     assert (code, warnings) == (0, "keys-and-gates: warning: softlock: R150 -> Well\n")
     assert digest(chart) == "bee825e671f6a5eb965737fa425c89dd"  # As it was when it took minutes.
+
+
+def test_a_chain_of_doors_with_too_many_trips():
+    # Ledges that she may skip lie past the ending, so they add trips but no situations.
+    lines = chain_of_doors(200, end=160) + ["area Ledge 0", "drop R161 -> Ledge 0", "area Lost"]
+    for at in range(1, 21):
+        lines += [f"area Ledge {at}: Charm {at - 1}", *(f"drop Ledge {above} -> Ledge {at}" for above in range(at))]
+    code, chart, _ = run([*lines, f"gate Seal: Lost -> Sky needs {charms(20)}"])
+    assert code == 0 and times_noted(chart, "way back opens in wave 201") == 101
 
 
 def forks_and_vaults(forks, length, end):
@@ -201,6 +213,7 @@ test_hundreds_of_required_abilities()
 test_every_room_joined_to_every_other()
 test_forking_drops_with_no_way_back()
 test_a_chain_of_doors()
+test_a_chain_of_doors_with_too_many_trips()
 test_forks_with_vaults()
 test_descents_within_the_limit_are_quick_and_certain()
 test_ten_abilities_leave_no_doubt()
