@@ -4,7 +4,7 @@
 import bitset { BitSet }
 import graph
 import ./explore { Exploration }
-import ./world { AreaId, Exit, FindId, World, bits_of }
+import ./world { AreaId, Exit, World, bits_of }
 
 // Each fork can double the routes to try, so the search gives up after this many have failed.
 pub const max_dead_ends = 1000
@@ -70,7 +70,7 @@ fn Pit.outlook(
   self,
   world: World,
   exploration: Exploration,
-  wanted: Set<FindId>,
+  keys_in: SideTable<AreaId, BitSet>,
   player: Player,
 ) -> Outlook {
   ahead = graph.reachable([player.area], from => @steps(world, exploration, player, from)).keys()
@@ -78,9 +78,13 @@ fn Pit.outlook(
   groups = graph.strongly_connected_components(ahead, edges).reversed()
   var regions = List<Region>(), region_of = Map<AreaId, Size>()
   for at, areas in groups {
-    for area in areas { region_of[area] = at }
-    keys = areas.flat_map(area => world.areas[area].finds).filter(find => wanted.has(find))
-    regions.push(Region { area: areas[0], keys: bits_of(keys), steps: [] })
+    var keys = BitSet.new()
+    for area in areas {
+      region_of[area] = at
+      keys.add_all(keys_in[area])
+    }
+
+    regions.push(Region { area: areas[0], keys, steps: [] })
   }
 
   for (from, to) in edges { regions[region_of[from]].steps.push((to, region_of[to])) }
@@ -123,24 +127,63 @@ fn Player.choices(self, regions: [Region]) -> List<Player> {
   choices
 }
 
+// Goes as far on her way out as she can without a choice, which saves an outlook at each step. She
+// fetches the keys that she can come straight back from, and moves on if there's just one way to.
+// That changes neither the routes that are tried nor their order.
+fn Pit.press_on(self, world: World, keys_in: SideTable<AreaId, BitSet>, edit player: Player) {
+  var nearby: List<AreaId> = [player.area], onward = List<Exit>(), seen = BitSet.new()
+  seen.add(Int(player.area))
+  loop {
+    while nearby.pop() is some(area) {
+      if @is_home[area] { return }
+      player.keys.add_all(keys_in[area])
+      for exit in world.areas[area].exits {
+        if seen.has(Int(exit.to)) { continue }
+        if player.can_pass(world, exit)
+            and world.areas[exit.to].exits.any(
+              back => back.to == area and player.can_pass(world, back)
+            ) {
+          seen.add(Int(exit.to))
+          nearby.push(exit.to)
+        } else {
+          onward.push(exit)
+        }
+      }
+    }
+
+    onward.retain(exit => not seen.has(Int(exit.to)))
+    exit = onward.pop() else return
+    if not onward.is_empty() or not player.can_pass(world, exit) { return }
+    player.area = exit.to
+    seen.add(Int(exit.to))
+    nearby.push(exit.to)
+  }
+}
+
 // Whether some route gets her home again, through gates that are open by the `last` wave.
 pub fn Pit.escape(self, world: World, exploration: Exploration, last: Int) -> Outcome {
   wanted = world.abilities().filter(key => exploration.holds([key], last))
-  var keys = wanted.filter(key => exploration.holds([key], @wave))
-  for id: AreaId, area in world.areas {
-    if @is_home[id] { keys.extend(area.finds.filter(find => wanted.has(find))) }
+  keys_in = SideTable<AreaId, BitSet>.filled_by(
+    world.areas,
+    area => bits_of(area.finds.filter(find => wanted.has(find))),
+  )
+  var keys = bits_of(wanted.keys().filter(key => exploration.holds([key], @wave)))
+  for area in world.area_ids() {
+    if @is_home[area] { keys.add_all(keys_in[area]) }
   }
 
-  var pending: List<Player> = [Player { area: @area, leg: :way_in, keys: bits_of(keys.keys()) }]
+  var pending: List<Player> = [Player { area: @area, leg: :way_in, keys }]
   var dead_ends = 0
 
   // Many routes pass the same point with the same gates open, so its latest outlook is kept.
   var outlooks = Map<(AreaId, Leg), Outlook>()
-  while pending.pop() is some(player) {
+  while pending.pop() is some(next) {
     if dead_ends == @patience { return :undecided }
+    var player = next
+    if player.leg is :way_out { @press_on(world, keys_in, edit player) }
     point = (player.area, player.leg)
     if not (outlooks.get(point) is some(known) and known.holds_for(world, player)) {
-      outlooks[point] = @outlook(world, exploration, wanted, player)
+      outlooks[point] = @outlook(world, exploration, keys_in, player)
     }
 
     outlook = outlooks[point]

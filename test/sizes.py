@@ -117,11 +117,11 @@ def test_a_chain_of_doors():
 
 def test_a_chain_of_doors_with_too_many_trips():
     # Ledges that she may skip lie past the ending, so they add trips but no situations.
-    lines = chain_of_doors(200, end=160) + ["area Ledge 0", "drop R161 -> Ledge 0", "area Lost"]
+    lines = chain_of_doors(300, end=160) + ["area Ledge 0", "drop R161 -> Ledge 0", "area Lost"]
     for at in range(1, 21):
         lines += [f"area Ledge {at}: Charm {at - 1}", *(f"drop Ledge {above} -> Ledge {at}" for above in range(at))]
     code, chart, _ = run([*lines, f"gate Seal: Lost -> Sky needs {charms(20)}"])
-    assert code == 0 and times_noted(chart, "way back opens in wave 201") == 101
+    assert code == 0 and times_noted(chart, "way back opens in wave 301") == 151
 
 
 def forks_and_vaults(forks, length, end):
@@ -141,6 +141,12 @@ def test_forks_with_vaults():
     code, chart, warnings = run(forks_and_vaults(9, length=250, end=250))
     assert (code, warnings) == (0, "")
     assert digest(chart) == "350a72b9aff0f5431fdd944ef7fe7f7e"  # As it was when it took minutes.
+
+
+def test_forks_with_too_many_trips():
+    # All but one of the forks lie past the ending.
+    code, chart, warnings = run(forks_and_vaults(16, length=140, end=1))
+    assert (code, warnings) == (0, "") and times_noted(chart, "may have no way back") == 172
 
 
 def long_descent(rng):
@@ -215,6 +221,7 @@ test_forking_drops_with_no_way_back()
 test_a_chain_of_doors()
 test_a_chain_of_doors_with_too_many_trips()
 test_forks_with_vaults()
+test_forks_with_too_many_trips()
 test_descents_within_the_limit_are_quick_and_certain()
 test_ten_abilities_leave_no_doubt()
 test_listing_thousands_of_gates()
