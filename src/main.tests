@@ -501,3 +501,18 @@ test "a way back isn't given too late as if it were certain" with scenarios {
     expect drawing.read(chart.stdout).boxes.all(box => box.outline != colors.danger)
   })
 }
+
+test "a lone carriage return ends a line, even a comment's" with scenarios {
+  input = "start A\narea A\r\narea B: Key\rarea C\n# note\rpath A <-> B # back door\rgate Door: B <-> C needs Key\r"
+  mistaken = "start A\rarea A: Shard, Lamp\r\narea D\r\r# the door\ngate Door: A -> D needs Lamp | Shard + Lamp + SHARD\n"
+  with_tool(() => {
+    expect run_command("--list", input: input) == CommandResult {
+      stdout: "wave 1\n  area A\n  area B: Key\nwave 2\n  gate Door\n  area C\n",
+    }
+
+    expect run_command("--list", input: mistaken) == CommandResult {
+      exit_code: 1,
+      stderr: "keys-and-gates: line 6: a key set names \"Shard\" twice, but each piece needs its own name\n",
+    }
+  })
+}
