@@ -1,4 +1,5 @@
 import random
+import ./model { random_sketch }
 import ./world { Exit, GateId }
 
 test "a world has areas, finds, paths, drops and gates, in any order" {
@@ -48,6 +49,27 @@ test "comments, spacing and case don't matter" {
   expect world.areas.map(area => area.name) == ["Room #3", "B"]
   expect world.finds == [Find { name: "Key" }]
   expect world.areas.all(area => area.finds == [FindId(0)] and area.exits.size == 1)
+}
+
+const line_endings: List<Text> = ["\n", "\r\n", "\r"]
+const extra_lines: List<Text> = ["# a note", " ", "#"]
+
+test "however each line ends, all are read, and each counts as one" (seed: u64) {
+  var rng = random.new(seed), text = "", count = 0
+  source = random_sketch(seed).source()
+  for line in source.lines() {
+    written: List<Text> = match rng.below(3) {
+      0 => [line]
+      1 => ["{line} # why"]
+      else => [extra_lines[rng.below(extra_lines.size)], line]
+    }
+
+    for part in written { text.add(part + line_endings[rng.below(line_endings.size)]) }
+    count += written.size
+  }
+
+  expect read_world(text) == read_world(source)
+  expect read_world("{text}oops") fails Mistake { line: count + 1, .. }
 }
 
 // Returns what's wrong with a line that follows three good ones.
