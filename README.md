@@ -29,9 +29,9 @@ A gate is one way with `->`, and two ways with `<->`. `+` means "and" and `|` me
 opens with both Lamp and Claw, or with Bomb alone. Finds aren't counted, so `Shard + Shard` is a
 mistake: give each piece its own name. One find may be in several of a gate's key sets.
 
-Lines may come in any order. Names may have spaces, and their case doesn't matter. They can't
-contain `:`, `,`, `+`, `|`, `->` or " needs ", and an area's name can't begin or end with the word
-"needs".
+Lines may come in any order, and may end with LF, CR LF or a lone CR. Names may have spaces, and
+their case doesn't matter. They can't contain `:`, `,`, `+`, `|`, `->` or " needs ", and an area's
+name can't begin or end with the word "needs".
 
 ## Reading the chart
 

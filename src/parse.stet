@@ -38,10 +38,11 @@ fn Line.name(self, written: Str) -> Text {
   name
 }
 
-// Returns the lines that aren't blank, without their comments.
+// Returns the lines that aren't blank, without their comments. Each ends with LF, CR LF or CR.
 fn read_lines(text: Str) -> List<Line> {
   var lines = List<Line>()
-  for at, written in text.trim_prefix("\u{feff}").lines() {
+  unified = text.trim_prefix("\u{feff}").replace("\r\n", "\n").replace("\r", "\n")
+  for at, written in unified.lines() {
     words = unicode.words(written)
     first = words.first() else continue
     if first.starts_with("#") { continue }
