@@ -1,9 +1,9 @@
 # Notes
 
 ## Open questions
-- **Should `--list` repeat a find that several areas hold?** The ticket gives each area "the finds
-  that it holds", but rule 2 says that each find appears once. We keep the rule, so the find is
-  listed only where the picture has it. Moving a spare copy may then leave the list as it was.
+- **Do the ten seconds cover what lies past the ending?** Ways back go on past it, but situations
+  don't, so a world can be within the limit and have any number of forks there. We take it that they
+  cover such a world only as far as README.md's times show.
 
 ## Rules that must always hold
 1. A gate never appears above the abilities used to open it.
@@ -15,15 +15,18 @@
 7. The chart can be read: boxes don't overlap, and no name can break the picture.
 8. One player can take every walk that's printed, step by step.
 9. If `--check` exits with 0, no walk leaves her unable to finish.
-10. A world without an ending gets the same chart and warnings as it did before there were endings.
+10. A world without an ending gets the same chart and warnings as it did before there were endings,
+    but for a way back that was in doubt or too late, a key set's repeated find and a lone CR.
 11. The list and the picture agree on the wave of every area and every gate.
-12. Without `--list`, every answer is as it was before there was a list, but for the help that names it.
+12. Without `--list`, every answer is as it was before there was a list, but for the help that names
+    it and rule 10's exceptions.
 13. With ten abilities or fewer, no box's way back is left in doubt.
 14. A box that says its way back opens "in" a wave names the first wave that allows it.
 
 ## Other rules
-- The waves and "bypassable" assume respawns, and go on past the ending. Walks do neither, so
-  `--check` can say that an area is never entered although the chart gives it a wave.
+- The waves and "bypassable" assume respawns, and the whole chart goes on past the ending, as do the
+  walks of rules 5 and 6. The report's walks do neither, so `--check` can say that an area is never
+  entered although the chart gives it a wave.
 - A way back leads to the start, even in a world with an ending. There are no home areas.
 - A two-way gate's far side is the one that's reached later, and a one-way gate's is where it leads.
   So a shortcut between two areas that are reached anyway is bypassable. It says so if it's still
@@ -35,9 +38,9 @@
 - A find that several areas list is one find. It's drawn and listed in the one that the exploration
   enters first, or if it's out of reach, in the first of them.
 - In the list, gates whose names differ only in case keep the world's order, and their own spellings.
-- A way back counts if one walk from the start to the box and back, with no respawn, passes all the
-  keys that it needs, apart from those of earlier waves. Its wave is the first that allows such a
-  walk. If there's none, the box says "no way back if entered this early".
+- A way back counts if one walk from the start to the box in its own wave, and back, with no respawn,
+  passes all the keys that it needs, apart from those of earlier waves. If no wave allows such a
+  walk, the box says "no way back if entered this early".
 - Every such walk is followed, unless there are more than ten abilities and one wave's walks in, or
   out, have about 600,000 situations. Then each box gets a search of its own, which gives up on a
   wave if 1,000 walks have failed and more are left to try. If that's the last wave, the box says
@@ -48,14 +51,10 @@
   of several areas says which one it leads into. Red wins over the ending's bright outline.
 - The limit of 200,000 situations counts those at the ending, and one more is "too many walks".
 - A chart that's "not checked" has no red anywhere, so its unreachable panel is gray.
-- A few hundred areas with up to 200,000 situations are answered within ten seconds. That doesn't
-  cover a picture with thousands of gates.
 - An ability that she can never pick up is optional, if the game can be finished.
 - Only drops between two boxes of the same wave are drawn.
 - These are mistakes: a gate that needs something no area holds, a key set that names a find twice,
   an area that's unknown or listed twice, a passage from an area to itself, a missing or second
   start, a second ending, and an ending that is the start. So is a missing ending, under `--check`.
   Gates may share a name, and an area may list a find twice, which is one find.
-- A `#` starts a comment at the start of a line or as a word by itself, so "Room #3" is a name.
-- `--out` replaces its file whole or not at all. It refuses a file that holds a valid world, or that
-  it can't read.
+- `--out` replaces its file whole or not at all. It refuses a file that it can't read.

@@ -8,6 +8,7 @@ once, which gates can be bypassed, where the player has a long way back, and wha
 
 Without a file it reads standard input, and without `--out` it prints the chart. It exits with 1
 for a mistake in the world, and with 2 for a bad option or a file that it can't read or write.
+`--out` won't replace a file that holds a valid world, but a draft with a mistake isn't protected.
 
 ## Listing a world
 
@@ -29,9 +30,12 @@ A gate is one way with `->`, and two ways with `<->`. `+` means "and" and `|` me
 opens with both Lamp and Claw, or with Bomb alone. Finds aren't counted, so `Shard + Shard` is a
 mistake: give each piece its own name. One find may be in several of a gate's key sets.
 
-Lines may come in any order, and may end with LF, CR LF or a lone CR. Names may have spaces, and
-their case doesn't matter. They can't contain `:`, `,`, `+`, `|`, `->` or " needs ", and an area's
-name can't begin or end with the word "needs".
+Lines may come in any order, and may end with LF, CR LF or a lone CR. A `#` starts a comment only at
+the start of a line or as a word by itself, so "Room #3" is a name.
+
+Names may have spaces, and their case doesn't matter, except that Turkish dotted and dotless I
+aren't matched across case: "Işık" and "IŞIK" are two names. They can't contain `:`, `,`, `+`, `|`,
+`->` or " needs ", and an area's name can't begin or end with the word "needs".
 
 ## Reading the chart
 
@@ -41,11 +45,11 @@ assume that she can go back to any area that she has reached, as with a respawn.
 - **Rounded boxes** are a wave's new areas, merged where they're freely connected with no gate
   between them. Colored finds are abilities. A box that's cut off by a drop says when its way back
   opens, or that there's none that one player can walk without a respawn. That makes it red, in a
-  world without an ending.
+  world without an ending. A way back is for a player who enters the box in its own wave.
 - **"Way back opens in wave 3"** names the first wave that allows it. With ten abilities or fewer,
   no way back is left in doubt. With more, the search may give up. If it has found a way back, but
-  gave up on an earlier wave, the box says "way back opens **by** wave 3", with no red and no warning.
-  If it has found none, the box says "may have no way back", and counts as having none.
+  gave up on an earlier wave, the box says "way back opens **by** wave 3", with no red and no
+  warning. If it has found none, the box says "may have no way back", and counts as having none.
 - **Gates** hang beneath the abilities that open them. A gray key isn't used, since its key set is
   complete too late, or the gate never opens. A gate with no line below it leads nowhere new.
 - **Dashed gates** are bypassable: both sides can still be reached if that one gate is walled up.
@@ -57,7 +61,8 @@ assume that she can go back to any area that she has reached, as with a respawn.
 **In a world with an ending,** its box is marked like the start's, and red means something else. A
 box is red exactly when a softlock leads into it, and says from where. Each softlock gets a warning,
 and a missing way back doesn't. If no walk gets to the ending, the heading and a warning say "can't
-be finished". The exit code is still 0. The next section defines these words.
+be finished". The exit code is still 0. The next section defines these words. Shared boxes, ways
+back and "bypassable" go on past the ending, as waves do.
 
 ## Checking the ending
 
@@ -93,7 +98,7 @@ be in more than 200,000, the report is only `unknown: too many walks`, and it ex
 chart then has no red, and says "not checked" in its heading and a warning. Each ability that she's
 free to take or leave can double the number, so 300 areas allow about 9 of those. Within the limit,
 a few hundred areas are checked in under a second, or in 4 s and 1 GB if each is joined to every
-other.
+other. Gates that need hundreds of keys each can take much longer.
 
 ## Listing the waves
 
@@ -115,7 +120,7 @@ lists with `diff` to see what else moved when you moved a door or an upgrade.
 
 - Under each wave come the gates that first open in it, and then the areas that it first reaches,
   each with its finds. A wave that only opens a gate is listed too.
-- A find that several areas hold is listed once, where the picture has it.
+- A repeated find, which several areas hold, is listed once, where the picture has it.
 - A gate that the picture dashes ends with `(bypassable)`.
 - `unreachable` has the gates that never open and the areas that no wave reaches. It's left out if
   there are none.
@@ -182,27 +187,45 @@ finished SVG back and compare it with a slow model. That covers:
 - that boxes stay on the page and clear of each other and of the lines
 - in a world with an ending, its mark, the red boxes and their notes, the heading and the warnings
 
+Both searches for ways back are compared with that model too. That covers worlds of just ten
+abilities with their lines shuffled, which leave no doubt, and searches that are made to give up
+early, after which "in wave" still has to be the first.
+
 The whole report is compared with a slow model too. Only that, with examples, checks that each walk
 is the best, the order of the lines, and `required`, `optional`, `never entered` and `holding`. A
-script tries 200,000 situations and one more, and times the largest worlds. Another checks that 228
-worlds without an ending get the same charts and warnings as before there were endings, byte for
-byte.
+script tries 200,000 situations and one more, and times the largest worlds. Another checks that 236
+worlds without an ending keep their charts and warnings, byte for byte.
 
 The list is compared with the finished SVG and with a slow model, on random worlds. Only that, with
 examples, checks its order and wording, that no find is left out, that nothing is listed twice, and
 that an ending changes nothing.
 
-Reading a world, its mistakes, saving the chart and odd names are tested by examples. Where
-Chromium is installed, a script checks that Latin, Greek and Cyrillic names stay in their boxes, and
-that a right-to-left name can't turn a gate's arrow around. Text is measured for Helvetica or Arial,
-so a name can still stick out in a wider font, or if it has unusually wide symbols.
+Reading a world, its mistakes, saving the chart and odd names are tested by examples, and key sets
+and line endings by random ones too. Where Chromium is installed, a script checks that Latin, Greek
+and Cyrillic names stay in their boxes, and that a right-to-left name can't turn a gate's arrow
+around. Text is measured for Helvetica or Arial, so a name can still stick out in a wider font, or
+if it has unusually wide symbols.
 
 **Checked for every chart.** Each line joins a higher box to a lower one, or else the command stops
 with no chart.
 
-The chart of a world of 1,000 areas takes about 0.1 s, and one of 10,000 about 10 s. A thousand
-gates in a single chain take up to 5 s. The slowest case is a run of drops with a needed ability on
-each: 300 of them take about 1 s, and 1,000 nearly a minute. If each drop also forks, 300 can take
-17 s. Thousands of gates are slow too: 3,000 among 300 areas take 6 s, and 10,000 over a minute.
+## How long it takes
+
+A few hundred areas within the limit on situations are answered within ten seconds, and usually in
+under one. That doesn't cover gates that need hundreds of keys each, or a picture with thousands of
+gates. Nor does the limit count what lies past the ending, where ways back still go.
+
+| The chart of | Takes about |
+|-|-|
+| a chain of 300 doors, with a fall, a pit and a lift | 0.1 s, and 1 s for 1,000 doors |
+| 279 areas with nine forks | 0.1 s |
+| 300 areas with nine forks, where each of the rest drops into all those below | 2 s and 250 MB |
+| a run of 300 drops, with a needed ability on each | 0.1 s, and 4 s for 1,000 |
+| 300 areas with 12 to 20 forks, where the search gives up | 3 to 5 s |
+| 300 drops that each fork | 15 s |
+| 300 areas that each have a needed ability, and drop into all those below | 25 s |
+| a typical world of 1,000 areas | 0.1 s, and 10 to 20 s for 10,000 |
+| 3,000 gates among 300 areas | 5 s, and over a minute for 10,000 |
+
 `--check` has none of these costs. `--list` takes about a second at most for 10,000 gates among 300
 areas, or for a chain of 1,000, but 25 s for 10,000 areas that each have a gate of their own.

@@ -93,7 +93,7 @@ pub fn Regions.pits_by_wave(
   pits
 }
 
-// `wave` is the one that first reaches the area. Without `first_waves`, it searches from this one.
+// `wave` is the one that first reaches the area. With no `first_waves`, a pit gets its own search.
 pub fn Regions.way_back(
   self,
   world: World,

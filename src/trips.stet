@@ -12,8 +12,8 @@ import ./world { AreaId, Exit, GateId, World, bits_of }
 const few_abilities = 10
 
 // With more, it gives up if one wave's ways in, or its ways out, take this much effort. Trying an
-// exit counts for one. That allows three times the situations that `--check` does, or as many among
-// hundreds of areas that all drop into one another.
+// exit counts for one. So it allows 600,000 situations with few exits each, and about as many as
+// `--check` does with hundreds each.
 const max_effort = 60_000_000
 const effort_of_situation = 100
 
@@ -24,8 +24,7 @@ pub type FirstWaves = Map<AreaId, Int?>
 
 type KeySet { keys: BitSet, first_wave: Int }
 
-// A room is a region of some wave, in which she takes every key at once. Its first area stands for
-// it.
+// A room is a region of some wave, so she takes all its keys at once. Its first area stands for it.
 type Rooms {
   of_area: SideTable<AreaId, AreaId>,
   keys: SideTable<AreaId, BitSet>,

@@ -1,6 +1,6 @@
 #!/usr/bin/env python3
 # A world without an ending gets the same chart and warnings as it did before there were endings.
-# The digests are of what the program printed then, so only a ticket that changes it may change them.
+# Most digests are of what the program printed then, so only a ticket that changes it may change them.
 import hashlib
 import os
 import re
