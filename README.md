@@ -222,6 +222,7 @@ gates. Nor does the limit count what lies past the ending, where ways back still
 | 300 areas with nine forks, where each of the rest drops into all those below | 2 s and 250 MB |
 | a run of 300 drops, with a needed ability on each | 0.1 s, and 4 s for 1,000 |
 | 300 areas with 12 to 20 forks, where the search gives up | 3 to 5 s |
+| 90 doors, each with a dead end that holds an ability, and then 11 forks | 5 s, and 11 s for 12 forks |
 | 300 drops that each fork | 15 s |
 | 300 areas that each have a needed ability, and drop into all those below | 25 s |
 | a typical world of 1,000 areas | 0.1 s, and 10 to 20 s for 10,000 |
