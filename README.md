@@ -213,7 +213,8 @@ with no chart.
 
 A few hundred areas within the limit on situations are answered within ten seconds, and usually in
 under one. That doesn't cover gates that need hundreds of keys each, or a picture with thousands of
-gates. Nor does the limit count what lies past the ending, where ways back still go.
+gates. Nor do the ten seconds cover forks that lie past the ending, which the limit doesn't count
+although ways back still go there. For those worlds, go by the times below.
 
 | The chart of | Takes about |
 |-|-|
