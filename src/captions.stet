@@ -5,7 +5,7 @@ import ./colors
 import ./gates
 import ./places { PlaceId }
 import ./progression { Progression }
-import ./regions { WayBack }
+import ./ways_back { WayBack }
 import ./world { AreaId, FindId, GateId, World }
 
 // The color of each ability. A find that no gate asks for has none.

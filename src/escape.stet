@@ -1,13 +1,12 @@
-// Follows one player from the start into a pit and back. She has the finds of earlier waves and
-// those that she walks past, and never respawns, so each drop that she takes rules out the others.
+// The fallback search for ways back, for a world that has too many trips for trips.stet to follow.
+// It tries the trips of one pit in turn, until one gets her home or too many have failed.
+// ways_back.stet defines these words.
 
 import bitset { BitSet }
 import graph
 import ./explore { Exploration }
+import ./regions { Regions, open_exits }
 import ./world { AreaId, Exit, World, bits_of }
-
-// Each fork can double the routes to try, so the search gives up after this many have failed.
-pub const max_dead_ends = 1000
 
 pub type Outcome = escapes | trapped | undecided
 
@@ -17,7 +16,27 @@ pub data Pit {
   wave: Int,
   is_home: SideTable<AreaId, Bool>,  // Whether an area is freely connected with the start.
   entrances: graph.Graph,            // The exits that are open, turned around.
-  patience: Size,                    // How many routes may fail before a search gives up.
+  max_dead_ends: Size,               // How many trips may fail before a search gives up.
+}
+
+pub fn Pit.new(
+  world: World,
+  exploration: Exploration,
+  regions: Regions,
+  area: AreaId,
+  wave: Int,
+  max_dead_ends: Size,
+) -> Pit {
+  Pit {
+    area,
+    wave,
+    is_home: SideTable.filled_by(
+      world.area_ids(),
+      other => regions.are_joined(other, world.start, wave),
+    ),
+    entrances: open_exits(world, exploration, wave).reversed(),
+    max_dead_ends,
+  }
 }
 
 // Both halves of her trip are traced from the pit, so the way in is traced backward.
@@ -178,7 +197,7 @@ pub fn Pit.escape(self, world: World, exploration: Exploration, last: Int) -> Ou
   // Many routes pass the same point with the same gates open, so its latest outlook is kept.
   var outlooks = Map<(AreaId, Leg), Outlook>()
   while pending.pop() is some(next) {
-    if dead_ends == @patience { return :undecided }
+    if dead_ends == @max_dead_ends { return :undecided }
     var player = next
     if player.leg is :way_out { @press_on(world, keys_in, edit player) }
     point = (player.area, player.leg)

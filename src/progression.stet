@@ -3,9 +3,9 @@
 import ./explore { Exploration, Visit }
 import ./gates { Opening }
 import ./places { PlaceId, Places }
-import ./regions { Regions, WayBack }
+import ./regions { Regions }
 import ./softlocks { Verdict }
-import ./trips
+import ./ways_back { WayBack }
 import ./world { AreaId, GateId, World }
 
 pub data GateFacts {
@@ -60,7 +60,7 @@ pub spec fn Progression.is_true_of(self, world: World) -> Bool {
     }
 }
 
-fn gate_facts(world: World, exploration: Exploration, id: GateId) -> GateFacts {
+fn gate_facts(world: World, exploration: Exploration, merged: Regions, id: GateId) -> GateFacts {
   proved require exploration.is_exact(world, none)
   claim result.are_true(world, exploration, id)
 
@@ -71,7 +71,7 @@ fn gate_facts(world: World, exploration: Exploration, id: GateId) -> GateFacts {
     only_way_back_from: if bypass is none {
       none
     } else {
-      regions.side_that_needs(world, exploration, id)
+      ways_back.side_that_needs(world, exploration, merged, id)
     },
   }
 }
@@ -97,12 +97,9 @@ pub fn analyze(world: World) -> Progression {
   exploration = explore.explore(world)
   merged = Regions(world, exploration)
   condensed = places.condense(world, exploration, merged)
-  first_waves = trips.first_waves(world, exploration, merged)
   var progression = Progression {
-    ways_back: SideTable.filled_by(condensed.all, place => {
-      place.wave.map(wave => merged.way_back(world, exploration, first_waves, place.areas[0], wave))
-    }),
-    gates: SideTable.filled_by(world.gate_ids(), id => gate_facts(world, exploration, id)),
+    ways_back: ways_back.of_places(world, exploration, merged, condensed),
+    gates: SideTable.filled_by(world.gate_ids(), id => gate_facts(world, exploration, merged, id)),
     exploration,
     places: condensed,
     waves: [],

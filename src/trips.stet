@@ -1,6 +1,6 @@
-// Follows every trip from the start into a pit and back, to find the first wave that allows one.
-// She has the finds of earlier waves and those that she walks past, and never respawns. What she
-// can do next depends only on where she is and what she holds, so all the pits share one search.
+// The usual search for ways back. It follows every trip, to find the first wave that allows one for
+// each pit. What she can do next depends only on where she is and what she holds, so all the pits
+// share one search. ways_back.stet defines these words.
 
 import bitset { BitSet }
 import ./explore { Exploration }
@@ -161,6 +161,7 @@ pub fn first_waves(
   world: World,
   exploration: Exploration,
   regions: Regions,
+  pits_by_wave: Map<Int, List<AreaId>>,
   effort: Int = max_effort,
 ) -> FirstWaves? {
   limit: Int? = if world.abilities().size > few_abilities { effort } else { none }
@@ -169,7 +170,7 @@ pub fn first_waves(
   var ways_out = Search {}, arrivals = List<Arrivals>(), answers = FirstWaves()
 
   // The waves come in order. Home only grows, so a way out that ends there serves later pits too.
-  for wave, pits in regions.pits_by_wave(world, exploration) {
+  for wave, pits in pits_by_wave {
     rooms_then = Rooms(world, exploration, regions, wave)
     home = rooms_then.of_area[world.start]
     earlier = world.abilities().keys().filter(key => exploration.holds([key], wave))
