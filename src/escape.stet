@@ -41,11 +41,11 @@ pub fn Pit.new(
 
 // Both halves of her trip are traced from the pit, so the way in is traced backward.
 type Leg = way_in | way_out
-type Player { area: AreaId, leg: Leg, keys: BitSet }
+type Player { area: AreaId, leg: Leg, held: BitSet }
 
 fn Player.can_pass(self, world: World, exit: Exit) -> Bool {
   gate = exit.gate else return true
-  world.gates[gate].key_sets.any(keys => keys.all(key => @keys.has(Int(key))))
+  world.gates[gate].key_sets.any(keys => keys.all(key => @held.has(Int(key))))
 }
 
 // The areas that are one step on. Either leg ends at home.
@@ -66,17 +66,17 @@ fn Pit.steps(
   }
 }
 
-// Areas that she can walk among freely.
-type Region {
+// A stop is a set of areas that she can walk among freely. Unlike a region, it depends on what she
+// holds herself, and not on all the finds of a wave.
+type Stop {
   area: AreaId,                 // The first of them.
   keys: BitSet,                 // The wanted keys in any of them.
-  steps: List<(AreaId, Size)>,  // Each area that's one step on, and the position of its region.
+  steps: List<(AreaId, Size)>,  // Each area that's one step on, and the position of its stop.
 }
 
-// The regions that she can get to with the keys that she has. Each is listed before those beyond
-// it.
+// The stops that she can get to with what she holds. Each is listed before those beyond it.
 type Outlook {
-  regions: List<Region>,
+  stops: List<Stop>,
   has_home: Bool,
   gates: List<(Exit, Bool)>,  // Each gate that it depends on, and whether she can pass it.
 }
@@ -95,18 +95,18 @@ fn Pit.outlook(
   ahead = graph.reachable([player.area], from => @steps(world, exploration, player, from)).keys()
   edges = ahead.flat_map(from => @steps(world, exploration, player, from).map(to => (from, to)))
   groups = graph.strongly_connected_components(ahead, edges).reversed()
-  var regions = List<Region>(), region_of = Map<AreaId, Size>()
+  var stops = List<Stop>(), stop_of = Map<AreaId, Size>()
   for at, areas in groups {
     var keys = BitSet.new()
     for area in areas {
-      region_of[area] = at
+      stop_of[area] = at
       keys.add_all(keys_in[area])
     }
 
-    regions.push(Region { area: areas[0], keys, steps: [] })
+    stops.push(Stop { area: areas[0], keys, steps: [] })
   }
 
-  for (from, to) in edges { regions[region_of[from]].steps.push((to, region_of[to])) }
+  for (from, to) in edges { stops[stop_of[from]].steps.push((to, stop_of[to])) }
 
   // Her keys don't change the way in.
   var gates = List<(Exit, Bool)>()
@@ -118,28 +118,26 @@ fn Pit.outlook(
     }
   }
 
-  Outlook { regions, has_home: ahead.any(area => @is_home[area]), gates }
+  Outlook { stops, has_home: ahead.any(area => @is_home[area]), gates }
 }
 
 // The player after each choice of where to pick up more of the wanted keys. She takes all those
-// in a region at once, and never skips a region that she could stop in on her way to another.
-fn Player.choices(self, regions: [Region]) -> List<Player> {
+// in a stop at once, and never skips a stop that's on her way to another.
+fn Player.choices(self, stops: [Stop]) -> List<Player> {
   var choices = List<Player>(), is_past_a_choice = BitSet.new(), last_in_view = 0
-  for at, region in regions {
+  for at, stop in stops {
     if at > last_in_view { break }  // All the rest are past a choice.
-    if not is_past_a_choice.has(Int(region.area)) and not @keys.has_all(region.keys) {
-      var keys = copy @keys
-      keys.add_all(region.keys)
-      choices.push(Player { area: region.area, leg: @leg, keys })
-      is_past_a_choice.add(Int(region.area))
+    if not is_past_a_choice.has(Int(stop.area)) and not @held.has_all(stop.keys) {
+      var held = copy @held
+      held.add_all(stop.keys)
+      choices.push(Player { area: stop.area, leg: @leg, held })
+      is_past_a_choice.add(Int(stop.area))
     }
 
-    hides_the_next = is_past_a_choice.has(Int(region.area))
-    for (area, next) in region.steps {
+    hides_the_next = is_past_a_choice.has(Int(stop.area))
+    for (area, next) in stop.steps {
       if hides_the_next { is_past_a_choice.add(Int(area)) }
-      if not is_past_a_choice.has(Int(regions[next].area)) {
-        last_in_view = max(last_in_view, next)
-      }
+      if not is_past_a_choice.has(Int(stops[next].area)) { last_in_view = max(last_in_view, next) }
     }
   }
 
@@ -148,14 +146,14 @@ fn Player.choices(self, regions: [Region]) -> List<Player> {
 
 // Goes as far on her way out as she can without a choice, which saves an outlook at each step. She
 // fetches the keys that she can come straight back from, and moves on if there's just one way to.
-// That changes neither the routes that are tried nor their order.
+// That changes neither the trips that are tried nor their order.
 fn Pit.press_on(self, world: World, keys_in: SideTable<AreaId, BitSet>, edit player: Player) {
   var nearby: List<AreaId> = [player.area], onward = List<Exit>(), seen = BitSet.new()
   seen.add(Int(player.area))
   loop {
     while nearby.pop() is some(area) {
       if @is_home[area] { return }
-      player.keys.add_all(keys_in[area])
+      player.held.add_all(keys_in[area])
       for exit in world.areas[area].exits {
         if seen.has(Int(exit.to)) { continue }
         if player.can_pass(world, exit)
@@ -179,22 +177,22 @@ fn Pit.press_on(self, world: World, keys_in: SideTable<AreaId, BitSet>, edit pla
   }
 }
 
-// Whether some route gets her home again, through gates that are open by the `last` wave.
+// Whether some trip gets her home again, through gates that are open by the `last` wave.
 pub fn Pit.escape(self, world: World, exploration: Exploration, last: Int) -> Outcome {
   wanted = world.abilities().filter(key => exploration.holds([key], last))
   keys_in = SideTable<AreaId, BitSet>.filled_by(
     world.areas,
     area => bits_of(area.finds.filter(find => wanted.has(find))),
   )
-  var keys = bits_of(wanted.keys().filter(key => exploration.holds([key], @wave)))
+  var held = bits_of(wanted.keys().filter(key => exploration.holds([key], @wave)))
   for area in world.area_ids() {
-    if @is_home[area] { keys.add_all(keys_in[area]) }
+    if @is_home[area] { held.add_all(keys_in[area]) }
   }
 
-  var pending: List<Player> = [Player { area: @area, leg: :way_in, keys }]
+  var pending: List<Player> = [Player { area: @area, leg: :way_in, held }]
   var dead_ends = 0
 
-  // Many routes pass the same point with the same gates open, so its latest outlook is kept.
+  // Many trips pass the same point with the same gates open, so its latest outlook is kept.
   var outlooks = Map<(AreaId, Leg), Outlook>()
   while pending.pop() is some(next) {
     if dead_ends == @max_dead_ends { return :undecided }
@@ -207,11 +205,11 @@ pub fn Pit.escape(self, world: World, exploration: Exploration, last: Int) -> Ou
 
     outlook = outlooks[point]
     if player.leg is :way_out and outlook.has_home { return :escapes }
-    choices = player.choices(outlook.regions)
+    choices = player.choices(outlook.stops)
     if not choices.is_empty() {
       pending.append(choices)
     } else if player.leg is :way_in {
-      pending.push(Player { area: @area, leg: :way_out, keys: player.keys })
+      pending.push(Player { area: @area, leg: :way_out, held: player.held })
     } else {
       dead_ends += 1
     }

@@ -24,16 +24,22 @@ pub type FirstWaves = Map<AreaId, Int?>
 
 type KeySet { keys: BitSet, first_wave: Int }
 
-// A room is a region of some wave, so she takes all its keys at once. Its first area stands for it.
-type Rooms {
+// The regions of one wave, and the exits between them. She takes all of a region's keys at once,
+// and its first area stands for it.
+type RegionGraph {
   of_area: SideTable<AreaId, AreaId>,
   keys: SideTable<AreaId, BitSet>,
   exits: SideTable<AreaId, List<Exit>>,
   key_sets: SideTable<GateId, List<KeySet>>,  // Those that are ever complete, earliest first.
 }
 
-fn Rooms.new(world: World, exploration: Exploration, regions: Regions, wave: Int) -> Rooms {
-  var rooms = Rooms {
+fn RegionGraph.new(
+  world: World,
+  exploration: Exploration,
+  regions: Regions,
+  wave: Int,
+) -> RegionGraph {
+  var graph = RegionGraph {
     of_area: regions.first_areas(wave),
     keys: SideTable.filled(world.areas, BitSet.new()),
     exits: SideTable.filled(world.areas, []),
@@ -49,24 +55,24 @@ fn Rooms.new(world: World, exploration: Exploration, regions: Regions, wave: Int
 
   abilities = world.abilities()
   for id: AreaId, area in world.areas {
-    room = rooms.of_area[id]
-    rooms.keys[room].add_all(bits_of(area.finds.filter(find => abilities.has(find))))
+    region = graph.of_area[id]
+    graph.keys[region].add_all(bits_of(area.finds.filter(find => abilities.has(find))))
     for exit in area.exits {
-      to = rooms.of_area[exit.to]
-      if to != room { rooms.exits[room].push(Exit { to, gate: exit.gate }) }
+      to = graph.of_area[exit.to]
+      if to != region { graph.exits[region].push(Exit { to, gate: exit.gate }) }
     }
   }
 
-  rooms
+  graph
 }
 
 // The first wave in which she could pass the exit with what she holds.
-fn Rooms.passing_wave(self, exit: Exit, held: BitSet) -> Int? {
+fn RegionGraph.passing_wave(self, exit: Exit, held: BitSet) -> Int? {
   gate = exit.gate else return 1
   @key_sets[gate].first_where(key_set => held.has_all(key_set.keys))?.first_wave
 }
 
-type Situation { room: AreaId, held: Size }
+type Situation { region: AreaId, held: Size }
 type Step { from: u32, first_wave: u32 }
 
 // A situation, and what she holds in it, are each numbered by their position in a set.
@@ -89,41 +95,47 @@ fn Search.number_of(edit self, situation: Situation) -> Size {
   @situations.size - 1
 }
 
-// Returns the number of the situation in which she has picked up the room's keys.
-fn Search.enter(edit self, rooms: Rooms, room: AreaId, take held: BitSet) -> Size {
-  held.add_all(rooms.keys[room])
+// Returns the number of the situation in which she has picked up the region's keys.
+fn Search.enter(edit self, graph: RegionGraph, region: AreaId, take held: BitSet) -> Size {
+  held.add_all(graph.keys[region])
   known = @holdings.position(held.key())
   if known is none { @holdings.add(held.key()) }
-  @number_of(Situation { room, held: known else @holdings.size - 1 })
+  @number_of(Situation { region, held: known else @holdings.size - 1 })
 }
 
 // Takes every step that's open by the `last` wave from the new situations, until she's home.
-fn Search.follow(edit self, rooms: Rooms, last: Int, limit: Int?, is_home: fn(AreaId) -> Bool) {
+fn Search.follow(
+  edit self,
+  graph: RegionGraph,
+  last: Int,
+  limit: Int?,
+  is_home: fn(AreaId) -> Bool,
+) {
   known = @followed
   var exits_tried = 0
   while @followed < @situations.size {
     from = @followed
     @followed += 1
     situation = @situations.key_at(from)
-    if is_home(situation.room) {
+    if is_home(situation.region) {
       @at_home.push(from)
       continue
     }
 
     held = @held_in(situation)
-    for exit in rooms.exits[situation.room] {
-      first_wave = rooms.passing_wave(exit, held) else continue
+    for exit in graph.exits[situation.region] {
+      first_wave = graph.passing_wave(exit, held) else continue
       if first_wave > last { continue }
-      to = if held.has_all(rooms.keys[exit.to]) {
-        @number_of(Situation { room: exit.to, held: situation.held })
+      to = if held.has_all(graph.keys[exit.to]) {
+        @number_of(Situation { region: exit.to, held: situation.held })
       } else {
-        @enter(rooms, exit.to, copy held)
+        @enter(graph, exit.to, copy held)
       }
 
       @steps_into[to].push(Step { from: u32(from), first_wave: u32(first_wave) })
     }
 
-    exits_tried += rooms.exits[situation.room].size
+    exits_tried += graph.exits[situation.region].size
     effort = exits_tried + effort_of_situation * (@situations.size - known)
     if limit is some(most) and effort > most { fail TooManyTrips {} }
   }
@@ -145,7 +157,7 @@ fn Search.waves_home(self, last: Int) -> List<Int?> {
   waves
 }
 
-// The pits that share a room in their own wave, and each situation in which she can come to them.
+// The pits that share a region in their own wave, and each situation in which she can come to them.
 type Arrivals { pits: List<AreaId>, situations: List<Size> }
 
 fn Search.answer(self, arrivals: [Arrivals], last: Int, edit answers: FirstWaves) {
@@ -165,26 +177,27 @@ pub fn first_waves(
   effort: Int = max_effort,
 ) -> FirstWaves? {
   limit: Int? = if world.abilities().size > few_abilities { effort } else { none }
-  rooms = Rooms(world, exploration, regions, 1)
+  graph = RegionGraph(world, exploration, regions, 1)
   last = regions.last_wave()
   var ways_out = Search {}, arrivals = List<Arrivals>(), answers = FirstWaves()
 
   // The waves come in order. Home only grows, so a way out that ends there serves later pits too.
   for wave, pits in pits_by_wave {
-    rooms_then = Rooms(world, exploration, regions, wave)
-    home = rooms_then.of_area[world.start]
+    graph_then = RegionGraph(world, exploration, regions, wave)
+    home = graph_then.of_area[world.start]
     earlier = world.abilities().keys().filter(key => exploration.holds([key], wave))
     var ways_in = Search {}
-    _ = ways_in.enter(rooms_then, home, bits_of(earlier))
-    ways_in.follow(rooms_then, wave, limit, _ => false) catch _ { return none }
+    _ = ways_in.enter(graph_then, home, bits_of(earlier))
+    ways_in.follow(graph_then, wave, limit, _ => false) catch _ { return none }
 
-    entries = ways_in.situations.keys().group_by(situation => situation.room)
-    for room, areas in pits.group_by(pit => rooms_then.of_area[pit]) {
-      situations = entries[room].map(entry => ways_out.enter(rooms, room, ways_in.held_in(entry)))
+    entries = ways_in.situations.keys().group_by(situation => situation.region)
+    for region, areas in pits.group_by(pit => graph_then.of_area[pit]) {
+      situations =
+        entries[region].map(entry => ways_out.enter(graph, region, ways_in.held_in(entry)))
       arrivals.push(Arrivals { pits: areas, situations })
     }
 
-    ways_out.follow(rooms, last, limit, room => rooms_then.of_area[room] == home) catch _ {
+    ways_out.follow(graph, last, limit, region => graph_then.of_area[region] == home) catch _ {
       return none
     }
 
