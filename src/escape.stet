@@ -5,8 +5,9 @@
 import bitset { BitSet }
 import graph
 import ./explore { Exploration }
+import ./holdings { Keys }
 import ./regions { Regions, open_exits }
-import ./world { AreaId, Exit, World, bits_of }
+import ./world { AreaId, Exit, World }
 
 pub type Outcome = escapes | trapped | undecided
 
@@ -14,6 +15,7 @@ pub type Outcome = escapes | trapped | undecided
 pub data Pit {
   area: AreaId,
   wave: Int,
+  keys: Keys,
   is_home: SideTable<AreaId, Bool>,  // Whether an area is freely connected with the start.
   entrances: graph.Graph,            // The exits that are open, turned around.
   max_dead_ends: Size,               // How many trips may fail before a search gives up.
@@ -30,6 +32,7 @@ pub fn Pit.new(
   Pit {
     area,
     wave,
+    keys: Keys(world),
     is_home: SideTable.filled_by(
       world.area_ids(),
       other => regions.are_joined(other, world.start, wave),
@@ -42,11 +45,6 @@ pub fn Pit.new(
 // Both halves of her trip are traced from the pit, so the way in is traced backward.
 type Leg = way_in | way_out
 type Player { area: AreaId, leg: Leg, held: BitSet }
-
-fn Player.can_pass(self, world: World, exit: Exit) -> Bool {
-  gate = exit.gate else return true
-  world.gates[gate].key_sets.any(keys => keys.all(key => @held.has(Int(key))))
-}
 
 // The areas that are one step on. Either leg ends at home.
 fn Pit.steps(
@@ -62,7 +60,7 @@ fn Pit.steps(
       .map(area => AreaId(area))
       .filter(area => exploration.has_reached_by(area, @wave))
     :way_out =>
-      world.areas[from].exits.filter(exit => player.can_pass(world, exit)).map(exit => exit.to)
+      world.areas[from].exits.filter(exit => @keys.can_pass(exit, player.held)).map(exit => exit.to)
   }
 }
 
@@ -81,8 +79,8 @@ type Outlook {
   gates: List<(Exit, Bool)>,  // Each gate that it depends on, and whether she can pass it.
 }
 
-fn Outlook.holds_for(self, world: World, player: Player) -> Bool {
-  @gates.all(((exit, is_open)) => player.can_pass(world, exit) == is_open)
+fn Outlook.holds_for(self, keys: Keys, player: Player) -> Bool {
+  @gates.all(((exit, is_open)) => keys.can_pass(exit, player.held) == is_open)
 }
 
 fn Pit.outlook(
@@ -113,7 +111,7 @@ fn Pit.outlook(
   for area in ahead {
     for exit in world.areas[area].exits {
       if player.leg is :way_out and exit.gate is not none {
-        gates.push((exit, player.can_pass(world, exit)))
+        gates.push((exit, @keys.can_pass(exit, player.held)))
       }
     }
   }
@@ -156,9 +154,9 @@ fn Pit.press_on(self, world: World, keys_in: SideTable<AreaId, BitSet>, edit pla
       player.held.add_all(keys_in[area])
       for exit in world.areas[area].exits {
         if seen.has(Int(exit.to)) { continue }
-        if player.can_pass(world, exit)
+        if @keys.can_pass(exit, player.held)
             and world.areas[exit.to].exits.any(
-              back => back.to == area and player.can_pass(world, back)
+              back => back.to == area and @keys.can_pass(back, player.held)
             ) {
           seen.add(Int(exit.to))
           nearby.push(exit.to)
@@ -170,7 +168,7 @@ fn Pit.press_on(self, world: World, keys_in: SideTable<AreaId, BitSet>, edit pla
 
     onward.retain(exit => not seen.has(Int(exit.to)))
     exit = onward.pop() else return
-    if not onward.is_empty() or not player.can_pass(world, exit) { return }
+    if not onward.is_empty() or not @keys.can_pass(exit, player.held) { return }
     player.area = exit.to
     seen.add(Int(exit.to))
     nearby.push(exit.to)
@@ -179,12 +177,10 @@ fn Pit.press_on(self, world: World, keys_in: SideTable<AreaId, BitSet>, edit pla
 
 // Whether some trip gets her home again, through gates that are open by the `last` wave.
 pub fn Pit.escape(self, world: World, exploration: Exploration, last: Int) -> Outcome {
-  wanted = world.abilities().filter(key => exploration.holds([key], last))
-  keys_in = SideTable<AreaId, BitSet>.filled_by(
-    world.areas,
-    area => bits_of(area.finds.filter(find => wanted.has(find))),
-  )
-  var held = bits_of(wanted.keys().filter(key => exploration.holds([key], @wave)))
+  wanted = @keys.found_before(exploration, last)
+  var keys_in = copy @keys.found_in
+  for edit keys in keys_in.items { keys.retain_all(wanted) }
+  var held = @keys.found_before(exploration, @wave)
   for area in world.area_ids() {
     if @is_home[area] { held.add_all(keys_in[area]) }
   }
@@ -199,7 +195,7 @@ pub fn Pit.escape(self, world: World, exploration: Exploration, last: Int) -> Ou
     var player = next
     if player.leg is :way_out { @press_on(world, keys_in, edit player) }
     point = (player.area, player.leg)
-    if not (outlooks.get(point) is some(known) and known.holds_for(world, player)) {
+    if not (outlooks.get(point) is some(known) and known.holds_for(@keys, player)) {
       outlooks[point] = @outlook(world, exploration, keys_in, player)
     }
 

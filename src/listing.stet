@@ -5,8 +5,7 @@ import ./explore { Exploration }
 import ./gates { is_bypassable, is_passable }
 import ./places
 import ./reach { finds_of, is_findable, is_reachable }
-import ./situations { name_order }
-import ./world { AreaId, FindId, GateId, World }
+import ./world { AreaId, FindId, GateId, World, name_order }
 
 data GateLine { id: GateId, wave: Int?, is_bypassable: Bool }
 data AreaLine { id: AreaId, wave: Int?, finds: List<FindId> }

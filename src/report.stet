@@ -1,10 +1,10 @@
 // What --check says of a world that has an ending.
 
 import ./required
-import ./situations { Situations, name_order }
+import ./situations { Situations }
 import ./softlocks
 import ./walks { AnyWalk, can_finish, has_finished, is_always_finishable, is_fatal, is_walk }
-import ./world { AreaId, FindId, World }
+import ./world { AreaId, FindId, World, name_order }
 
 // A walk whose last step is a softlock, and her abilities after it.
 pub data FatalWalk { walk: List<AreaId>, holding: List<FindId> }

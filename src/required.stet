@@ -6,11 +6,12 @@
 
 import bitset { BitSet }
 import graph
+import ./holdings { Keys }
 import ./situations { Situation, Situations }
 import ./world { FindId, World }
 
 // The abilities that she could finish without from this situation, given those of the next ones.
-fn spare_from(world: World, found: Situations, spare: [BitSet], at: Size) -> BitSet {
+fn spare_from(world: World, keys: Keys, found: Situations, spare: [BitSet], at: Size) -> BitSet {
   Situation { area, held, .. } = found.all[at]
   if world.end == area { return BitSet.new().complement(world.finds.size) }
   var unused = BitSet.new()
@@ -22,10 +23,10 @@ fn spare_from(world: World, found: Situations, spare: [BitSet], at: Size) -> Bit
     }
 
     if unused.has_all(beyond) { continue }
-    for keys in world.gates[gate].key_sets {
-      if not situations.opens(keys, held) { continue }
+    for key_set in keys.key_sets[gate] {
+      if not key_set.is_held(held) { continue }
       var others = copy beyond
-      for key in keys { others.remove(Int(key)) }
+      for key in key_set.keys { others.remove(Int(key)) }
       unused.add_all(others)
     }
   }
@@ -35,6 +36,7 @@ fn spare_from(world: World, found: Situations, spare: [BitSet], at: Size) -> Bit
 
 // An ability is required if she couldn't finish were it alone taken out of the world.
 pub fn abilities(world: World, found: Situations) -> Set<FindId> {
+  keys = Keys(world)
   steps = graph.Graph.of_u32_lists(found.next)
   entrances = steps.reversed()
   var spare = List.filled(found.all.size, BitSet.new())
@@ -44,7 +46,7 @@ pub fn abilities(world: World, found: Situations) -> Set<FindId> {
 
   // Each set only grows. Whenever one does, the situations that lead to it are judged again.
   entrances.iterate_to_fixed_point(order, List.filled(spare.size, true), at => {
-    unused = spare_from(world, found, spare, at)
+    unused = spare_from(world, keys, found, spare, at)
     has_grown = not spare[at].has_all(unused)
     spare[at] = unused
     has_grown

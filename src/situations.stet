@@ -5,10 +5,10 @@
 part proofs/situations
 
 import bitset { BitSet }
-import unicode
-import ./reach { exits_of, finds_of, key_sets_of }
+import ./holdings { Keys, is_key, is_open }
+import ./reach { exits_of, finds_of }
 import ./walks { can_step, can_use, has_taken, is_walk }
-import ./world { AreaId, Exit, FindId, World, bits_of }
+import ./world { AreaId, Exit, FindId, World, name_order }
 
 pub const max_situations = 200_000
 
@@ -30,30 +30,11 @@ pub data Situations {
 // The number of each situation, by its area and the key of what she holds.
 type Numbers = SideTable<AreaId, Map<List<u64>, Size>>
 
-// Names are ordered by their lowercase forms.
-pub fn name_order(name: Str) -> Text { unicode.lower(name) }
-
 fn exits_in_order(world: World, area: AreaId) -> List<Exit> {
   claim lists_exits(world, area, result)
 
   if world.end == area { return [] }
   world.areas[area].exits.sorted_by(exit => name_order(world.areas[exit.to].name))
-}
-
-fn abilities_by_area(world: World) -> SideTable<AreaId, BitSet> {
-  claim lists_keys(world, result)
-
-  abilities = world.abilities()
-  SideTable.filled_by(world.areas, area => bits_of(area.finds.filter(find => abilities.has(find))))
-}
-
-pub fn opens(keys: [FindId], held: BitSet) -> Bool { keys.all(key => held.has(Int(key))) }
-
-fn can_pass(world: World, exit: Exit, held: BitSet) -> Bool {
-  claim result == is_open(world, exit, held)
-
-  gate = exit.gate else return true
-  world.gates[gate].key_sets.any(keys => opens(keys, held))
 }
 
 // Adds the situation if it's new.
@@ -74,13 +55,11 @@ fn try_exits(
   edit all: List<Situation>,
   edit numbers: Numbers,
   world: World,
-  found_in: SideTable<AreaId, BitSet>,
+  keys: Keys,
   from: Size,
   exits: [Exit],
 ) -> List<u32> {
-  proved require from < all.size,
-    lists_exits(world, all[from].area, exits),
-    lists_keys(world, found_in)
+  proved require from < all.size, lists_exits(world, all[from].area, exits), keys.are_of(world)
   proved require are_numbered(all, numbers), are_reached(world, all)
   claim (old all).is_prefix_of(all), are_numbered(all, numbers), are_reached(world, all)
   claim are_all_steps(world, all, from, result)
@@ -91,9 +70,9 @@ fn try_exits(
     invariant (old all).is_prefix_of(all), are_numbered(all, numbers), are_reached(world, all)
     invariant are_steps(world, all, from, next), cover(world, all, from, next, exits[..at])
 
-    if can_pass(world, exit, held) {
+    if keys.can_pass(exit, held) {
       var after = Situation { area: exit.to, held, before: from }
-      after.held.add_all(found_in[exit.to])
+      after.held.add_all(keys.found_in[exit.to])
       next.push(u32(number_of(edit all, edit numbers, after)))
     } else {
       next.push(u32(from))
@@ -108,12 +87,12 @@ fn try_exits(
 pub fn search(world: World, limit: u32 = max_situations) -> Situations? {
   claim if result is some(found) { found.are_exact(world) }
 
-  found_in = abilities_by_area(world)
+  keys = Keys(world)
   exits = SideTable<AreaId, List<Exit>>.filled_by(world.area_ids(), id => exits_in_order(world, id))
   var all = List<Situation>()
   var next = List<List<u32>>()
   var numbers = Numbers.filled(world.areas, Map())
-  start = Situation { area: world.start, held: found_in[world.start], before: none }
+  start = Situation { area: world.start, held: keys.found_in[world.start], before: none }
   _ = number_of(edit all, edit numbers, start)
 
   while next.size < all.size {
@@ -123,7 +102,7 @@ pub fn search(world: World, limit: u32 = max_situations) -> Situations? {
     if all.size > limit { return none }
     from = next.size
     area = all[from].area
-    next.push(try_exits(edit all, edit numbers, world, found_in, from, exits[area]))
+    next.push(try_exits(edit all, edit numbers, world, keys, from, exits[area]))
   }
 
   Situations { exits, all, next }

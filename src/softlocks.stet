@@ -2,11 +2,11 @@
 
 part proofs/softlocks
 
-import ./situations { Situation, Situations, name_order }
+import ./situations { Situation, Situations }
 import ./walks {
   AnyWalk, Steps, can_finish, can_finish_within, can_step, has_finished, is_fatal, is_walk,
 }
-import ./world { AreaId, World }
+import ./world { AreaId, World, name_order }
 
 // `before` and `after` are her situations around the fatal step, on the best walk that ends with
 // it.

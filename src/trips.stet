@@ -5,8 +5,9 @@
 import bitset { BitSet }
 import ./explore { Exploration }
 import ./gates
+import ./holdings { KeySet, Keys }
 import ./regions { Regions }
-import ./world { AreaId, Exit, GateId, World, bits_of }
+import ./world { AreaId, Exit, GateId, World }
 
 // Each ability can double the situations, so this many make at most 1,024 for each area.
 const few_abilities = 10
@@ -22,7 +23,8 @@ type TooManyTrips {}
 // For each pit, the first wave that allows a trip, or none if no wave does.
 pub type FirstWaves = Map<AreaId, Int?>
 
-type KeySet { keys: BitSet, first_wave: Int }
+// A key set, and the first wave that begins with all of it found.
+type Ready { key_set: KeySet, first_wave: Int }
 
 // The regions of one wave, and the exits between them. She takes all of a region's keys at once,
 // and its first area stands for it.
@@ -30,11 +32,12 @@ type RegionGraph {
   of_area: SideTable<AreaId, AreaId>,
   keys: SideTable<AreaId, BitSet>,
   exits: SideTable<AreaId, List<Exit>>,
-  key_sets: SideTable<GateId, List<KeySet>>,  // Those that are ever complete, earliest first.
+  key_sets: SideTable<GateId, List<Ready>>,  // Those that are ever complete, earliest first.
 }
 
 fn RegionGraph.new(
   world: World,
+  keys: Keys,
   exploration: Exploration,
   regions: Regions,
   wave: Int,
@@ -43,20 +46,19 @@ fn RegionGraph.new(
     of_area: regions.first_areas(wave),
     keys: SideTable.filled(world.areas, BitSet.new()),
     exits: SideTable.filled(world.areas, []),
-    key_sets: SideTable.filled_by(world.gates, gate => {
-      gate.key_sets
-        .filter_map(keys => KeySet {
-          keys: bits_of(keys),
-          first_wave: try gates.ready_wave(exploration, keys),
+    key_sets: SideTable.filled_by(keys.key_sets.items, key_sets => {
+      key_sets
+        .filter_map(key_set => Ready {
+          key_set,
+          first_wave: try gates.ready_wave(exploration, key_set.keys),
         })
-        .sorted_by(key_set => key_set.first_wave)
+        .sorted_by(ready => ready.first_wave)
     }),
   }
 
-  abilities = world.abilities()
   for id: AreaId, area in world.areas {
     region = graph.of_area[id]
-    graph.keys[region].add_all(bits_of(area.finds.filter(find => abilities.has(find))))
+    graph.keys[region].add_all(keys.found_in[id])
     for exit in area.exits {
       to = graph.of_area[exit.to]
       if to != region { graph.exits[region].push(Exit { to, gate: exit.gate }) }
@@ -69,7 +71,7 @@ fn RegionGraph.new(
 // The first wave in which she could pass the exit with what she holds.
 fn RegionGraph.passing_wave(self, exit: Exit, held: BitSet) -> Int? {
   gate = exit.gate else return 1
-  @key_sets[gate].first_where(key_set => held.has_all(key_set.keys))?.first_wave
+  @key_sets[gate].first_where(ready => ready.key_set.is_held(held))?.first_wave
 }
 
 type Situation { region: AreaId, held: Size }
@@ -176,18 +178,18 @@ pub fn first_waves(
   pits_by_wave: Map<Int, List<AreaId>>,
   effort: Int = max_effort,
 ) -> FirstWaves? {
-  limit: Int? = if world.abilities().size > few_abilities { effort } else { none }
-  graph = RegionGraph(world, exploration, regions, 1)
+  keys = Keys(world)
+  limit: Int? = if keys.abilities.size > few_abilities { effort } else { none }
+  graph = RegionGraph(world, keys, exploration, regions, 1)
   last = regions.last_wave()
   var ways_out = Search {}, arrivals = List<Arrivals>(), answers = FirstWaves()
 
   // The waves come in order. Home only grows, so a way out that ends there serves later pits too.
   for wave, pits in pits_by_wave {
-    graph_then = RegionGraph(world, exploration, regions, wave)
+    graph_then = RegionGraph(world, keys, exploration, regions, wave)
     home = graph_then.of_area[world.start]
-    earlier = world.abilities().keys().filter(key => exploration.holds([key], wave))
     var ways_in = Search {}
-    _ = ways_in.enter(graph_then, home, bits_of(earlier))
+    _ = ways_in.enter(graph_then, home, keys.found_before(exploration, wave))
     ways_in.follow(graph_then, wave, limit, _ => false) catch _ { return none }
 
     entries = ways_in.situations.keys().group_by(situation => situation.region)

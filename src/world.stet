@@ -1,6 +1,6 @@
 // A game world, as its designer listed it.
 
-import bitset { BitSet }
+import unicode
 
 pub type AreaId = index of World.areas
 pub type FindId = index of World.finds
@@ -32,6 +32,9 @@ pub data Gate {
   key_sets: List<List<FindId>>,
 }
 
+// Names are ordered by their lowercase forms.
+pub fn name_order(name: Str) -> Text { unicode.lower(name) }
+
 // A chart tells finds apart by their names alone.
 pub spec fn World.has_distinct_finds(self) -> Bool {
   every at, find in @finds {
@@ -49,8 +52,6 @@ pub fn World.gate_ids(self) -> List<GateId> { List.filled_by(@gates.size, at => 
 pub fn World.abilities(self) -> Set<FindId> {
   Set.of(@gates.flat_map(gate => gate.key_sets.flat_map(keys => keys)))
 }
-
-pub fn bits_of(finds: [FindId]) -> BitSet { BitSet.of(finds.map(find => Size(Int(find)))) }
 
 pub fn World.add_drop(edit self, from: AreaId, to: AreaId) { @areas[from].exits.push(Exit { to }) }
 

@@ -2,31 +2,10 @@
 
 part of situations
 
-spec fn is_key(world: World, find: FindId) -> Bool {
-  any gate in world.gates {
-    any keys in gate.key_sets { keys.has(find) }
-  }
-}
-
 // She's in this situation at the end of the walk.
 pub spec fn Situation.describes(self, world: World, walk: [AreaId]) -> Bool {
   walk.last() == @area and every find: FindId {
     if is_key(world, find) { @held.has(Int(find)) == has_taken(world, walk, find) }
-  }
-}
-
-spec fn is_open(world: World, exit: Exit, held: BitSet) -> Bool {
-  gate = exit.gate else return true
-  any keys in key_sets_of(world, gate) {
-    every key in keys { held.has(Int(key)) }
-  }
-}
-
-spec fn lists_keys(world: World, found_in: SideTable<AreaId, BitSet>) -> Bool {
-  found_in.items.size == world.areas.size and every area: AreaId, find: FindId {
-    if Int(area) < world.areas.size and is_key(world, find) {
-      found_in[area].has(Int(find)) == finds_of(world, area).has(find)
-    }
   }
 }
 
