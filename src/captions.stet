@@ -1,9 +1,10 @@
 // What the card of each place and each gate says.
 
+import ./alarms { Alarms }
 import ./card { Card, Label, flow, has_no_finds, isolated, paragraph, times_shown, unbroken }
 import ./colors
 import ./gates
-import ./places { PlaceId }
+import ./places { PlaceId, Places }
 import ./progression { Progression }
 import ./ways_back { WayBack }
 import ./world { AreaId, FindId, GateId, World }
@@ -25,17 +26,38 @@ pub fn key_color(palette: Palette, key: FindId) -> Text {
   palette[key] else panic("each key has a color")
 }
 
-// A chart whose ending wasn't checked has no red, so that none can be taken for a finding.
-pub fn alarm_color(progression: Progression) -> Text {
-  if progression.verdict is some(:unchecked) { colors.muted } else { colors.danger }
-}
-
 fn area_name(world: World, area: AreaId) -> Text { isolated(world.areas[area].name) }
 
-fn way_back_note(way_back: WayBack, color: Str) -> List<List<Label>> {
+// A note for the start and for the ending, if the place has them.
+fn landmark_notes(world: World, places: Places, id: PlaceId) -> List<List<Label>> {
   claim has_no_finds(result)
 
-  match way_back {
+  var rows = List<List<Label>>()
+  if places.of_area[world.start] == id {
+    rows.append(paragraph(:note, "START: {area_name(world, world.start)}", colors.bright))
+  }
+
+  if world.end is some(end) and places.of_area[end] == id {
+    rows.append(paragraph(:note, "END: {area_name(world, end)}", colors.bright))
+  }
+
+  rows
+}
+
+fn area_list(world: World, areas: [AreaId]) -> List<List<Label>> {
+  claim has_no_finds(result)
+
+  names = areas.map(area => area_name(world, area))
+  listed =
+    List.filled_by(names.size, at => if at + 1 < names.size { "{names[at]}," } else { names[at] })
+  unbroken(:caption, listed, colors.bright)
+}
+
+fn way_back_note(way_back: WayBack?, color: Str) -> List<List<Label>> {
+  claim has_no_finds(result)
+
+  known = way_back else return []
+  match known {
     :open => []
     :opens_in(wave) => paragraph(:note, "way back opens in wave {wave}", color)
     :opens_by(wave) => paragraph(:note, "way back opens by wave {wave}", color)
@@ -49,10 +71,9 @@ fn way_back_note(way_back: WayBack, color: Str) -> List<List<Label>> {
 fn softlock_notes(world: World, progression: Progression, id: PlaceId) -> List<List<Label>> {
   claim has_no_finds(result)
 
-  some(:finishable(softlocks)) = progression.verdict else return []
   is_merged = progression.places.all[id].areas.size > 1
   var rows = List<List<Label>>()
-  for softlock in softlocks {
+  for softlock in progression.verdict.softlocks() {
     if progression.places.of_area[softlock.to] != id { continue }
     into = if is_merged { " into {area_name(world, softlock.to)}" } else { "" }
     note = "softlock from {area_name(world, softlock.from)}{into}"
@@ -113,37 +134,29 @@ pub spec fn shows_finds_of(
   }
 }
 
+// Red wins over the bright outline of the start or the ending.
+table place_outline(is_red: Bool, is_landmark: Bool) -> Str {
+  true  | _     => colors.danger
+  false | true  => colors.bright
+  false | false => colors.outline
+}
+
 pub fn place_card(world: World, progression: Progression, palette: Palette, id: PlaceId) -> Card {
   claim shows_finds_of(result, world, progression, id)
 
-  names = progression.places.all[id].areas.map(area => area_name(world, area))
-  var rows = List<List<Label>>(), outline: Text = colors.outline
-  if progression.places.of_area[world.start] == id {
-    rows.append(paragraph(:note, "START: {area_name(world, world.start)}", colors.bright))
-    outline = colors.bright
+  way_back = progression.ways_back[id]
+  is_red_trap = way_back?.is_trap() == true and Alarms(progression.verdict).are_traps_red
+  landmarks = landmark_notes(world, progression.places, id)
+  softlocks = softlock_notes(world, progression, id)
+  Card {
+    shape: :rounded,
+    outline: place_outline(is_red_trap or not softlocks.is_empty(), not landmarks.is_empty()),
+    rows: landmarks
+      + area_list(world, progression.places.all[id].areas)
+      + flow(find_labels(world, progression, palette, id))
+      + way_back_note(way_back, if is_red_trap { colors.danger } else { colors.muted })
+      + softlocks,
   }
-
-  if world.end is some(end) and progression.places.of_area[end] == id {
-    rows.append(paragraph(:note, "END: {area_name(world, end)}", colors.bright))
-    outline = colors.bright
-  }
-
-  listed =
-    List.filled_by(names.size, at => if at + 1 < names.size { "{names[at]}," } else { names[at] })
-  rows.append(unbroken(:caption, listed, colors.bright))
-  rows.append(flow(find_labels(world, progression, palette, id)))
-  if progression.ways_back[id] is some(way_back) {
-    // With an ending, a player may not need a way back, so only a softlock makes a box red.
-    is_red = way_back.is_trap() and world.end is none
-    rows.append(way_back_note(way_back, if is_red { colors.danger } else { colors.muted }))
-    if is_red { outline = colors.danger }
-  }
-
-  notes = softlock_notes(world, progression, id)
-  if not notes.is_empty() { outline = colors.danger }
-  rows.append(notes)
-
-  Card { shape: :rounded, outline, rows }
 }
 
 // Only the note that says "bypassable" is in that color. A name might have the same words.
@@ -209,9 +222,10 @@ fn sealed_note(world: World, progression: Progression, id: GateId) -> List<List<
   claim has_no_finds(result), not has_bypass_note(result)
 
   if progression.gates[id].opening is not none { return [] }
+  color = Alarms(progression.verdict).color
   (near, _) = gates.sides(progression.exploration, world.gates[id])
   if not progression.exploration.has_reached(near) {
-    return paragraph(:note, "{area_name(world, near)} is never reached", alarm_color(progression))
+    return paragraph(:note, "{area_name(world, near)} is never reached", color)
   }
 
   keys = Set.of(world.gates[id].key_sets.flat_map(key_set => key_set))
@@ -219,7 +233,7 @@ fn sealed_note(world: World, progression: Progression, id: GateId) -> List<List<
   paragraph(
     :note,
     "out of reach: {missing.map(key => isolated(world.finds[key].name)).join(", ")}",
-    alarm_color(progression),
+    color,
   )
 }
 

@@ -8,7 +8,6 @@ import ./parse
 import ./places { PlaceId }
 import ./progression { Progression }
 import ./report
-import ./softlocks { Verdict }
 import ./svg
 import ./walks
 import ./world { World }
@@ -63,8 +62,9 @@ fn warn_of_traps(world: World, analysis: Progression) {
   }
 }
 
-fn warn_of_verdict(world: World, verdict: Verdict) {
-  match verdict {
+fn warn_of_verdict(world: World, analysis: Progression) {
+  match analysis.verdict {
+    :no_ending => warn_of_traps(world, analysis)
     :finishable(found) => for softlock in found {
       warn("softlock: {world.areas[softlock.from].name} -> {world.areas[softlock.to].name}")
     }
@@ -102,11 +102,7 @@ fn run(options: Options) -> u8 {
   }
 
   analysis = progression.analyze(world)
-  match analysis.verdict {
-    some(verdict) => warn_of_verdict(world, verdict)
-    none => warn_of_traps(world, analysis)
-  }
-
+  warn_of_verdict(world, analysis)
   picture = svg.draw(world, analysis)
   io.save_or_print(options.out?.path(), add => add(picture))
   0

@@ -30,7 +30,7 @@ pub data Progression {
   ways_back: SideTable<PlaceId, WayBack?>,  // A place that's out of reach has none.
   gates: SideTable<GateId, GateFacts>,
   waves: List<Wave>,
-  verdict: Verdict?,  // A world without an ending has none.
+  verdict: Verdict,
 }
 
 pub spec fn GateFacts.are_true(self, world: World, exploration: Exploration, id: GateId) -> Bool {
@@ -103,7 +103,7 @@ pub fn analyze(world: World) -> Progression {
     exploration,
     places: condensed,
     waves: [],
-    verdict: world.end.map(_ => softlocks.judge(world)),
+    verdict: softlocks.judge(world),
   }
 
   // The chart ends with the last wave in which a gate opens or a place is reached.

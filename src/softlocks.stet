@@ -140,9 +140,14 @@ pub fn Softlock.walk(self, world: World, found: Situations) -> List<AreaId> {
 }
 
 // What the chart says of a world's ending. It's unchecked if there are too many situations.
-pub type Verdict = finishable(List<Softlock>) | unfinishable | unchecked
+pub type Verdict = no_ending | finishable(List<Softlock>) | unfinishable | unchecked
+
+pub fn Verdict.softlocks(self) -> [Softlock] {
+  if self is :finishable(found) { found } else { [] }
+}
 
 pub fn judge(world: World) -> Verdict {
+  if world.end is none { return :no_ending }
   found = situations.search(world) else return :unchecked
   if finish(world, found) is none { :unfinishable } else { :finishable(find(world, found)) }
 }

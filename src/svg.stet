@@ -2,6 +2,7 @@
 // gutter beside them.
 
 import markup
+import ./alarms { Alarms, Notice }
 import ./captions
 import ./card { Card }
 import ./chart { Chart, Line, Row }
@@ -34,7 +35,7 @@ fn count(number: Int, noun: Str) -> Text { number.with_noun(noun, "{noun}s") }
 
 const title_size = 28
 
-fn heading(world: World, progression: Progression) -> Section {
+fn heading(world: World, progression: Progression, notice: Notice?) -> Section {
   most_goals = progression.waves.map(wave => wave.goals).max() else 0
   bypassable = progression.gates.items.count(gate => gate.bypass is not none)
   summary = [
@@ -46,16 +47,10 @@ fn heading(world: World, progression: Progression) -> Section {
 
   title = bold_text(margin, 56, title_size, colors.bright, world.title)
   drawing: Html = "{title}{text(margin, 82, 14, colors.muted, summary)}\n"
-  notice: Html = match progression.verdict {
-    some(:unfinishable) => "This game can't be finished."
-    some(:unchecked) => "The ending was not checked, since there are too many walks."
-    some(:finishable(_)) | none => return Section { height: 104, drawing }
-  }
-
-  color = if progression.verdict is some(:unchecked) { colors.bright } else { colors.danger }
+  line = notice else return Section { height: 104, drawing }
   Section {
     height: 130,
-    drawing: "{drawing}<text x='{margin}' y='108' font-size='16' font-weight='700' fill='{color}'>{notice}</text>\n",
+    drawing: "{drawing}<text x='{margin}' y='108' font-size='16' font-weight='700' fill='{line.color}'>{line.words}</text>\n",
   }
 }
 
@@ -73,23 +68,18 @@ fn legend_row(samples: [(Int, Html, Text)]) -> Html {
   "{entries}"
 }
 
-// The legend's second row, which only a world with an ending has.
-fn outlines_legend(progression: Progression) -> Html {
-  box: Html = "<rect y='4' width='18' height='16' rx='4' fill='none' stroke='{captions.alarm_color(progression)}' stroke-width='1.5'/>"
+// The legend's second row.
+fn outlines_legend(red: Str, red_box_meaning: Str) -> Html {
+  box: Html =
+    "<rect y='4' width='18' height='16' rx='4' fill='none' stroke='{red}' stroke-width='1.5'/>"
   gate: Html = "<polygon points='4,4 14,4 18,8 18,16 14,20 4,20 0,16 0,8' fill='none' stroke='{colors.bypass}' stroke-width='1.5' stroke-dasharray='4 3'/>"
-  red_boxes: Text = if progression.verdict is some(:unchecked) {
-    "a red box would mark a softlock, had they been checked"
-  } else {
-    "a red box is a softlock: a step into it can lose the game"
-  }
-
   legend_row([
-    (0, box, red_boxes),
+    (0, box, red_box_meaning),
     (360, gate, "a dashed gate is bypassable: both sides can be reached without it"),
   ])
 }
 
-fn legend(progression: Progression) -> Section {
+fn legend(alarms: Alarms) -> Section {
   samples: List<(Int, Html, Text)> = [
     (0, pens.key(sample_at(8), colors.ability(0)), "an ability opens a gate"),
     (200, pens.passage(sample_at(8)), "a gate leads on"),
@@ -98,10 +88,10 @@ fn legend(progression: Progression) -> Section {
   ]
 
   lines = legend_row(samples)
-  if progression.verdict is none { return Section { height: 44, drawing: lines } }
+  meaning = alarms.red_box_meaning else return Section { height: 44, drawing: lines }
   Section {
     height: 74,
-    drawing: "{lines}<g transform='translate(0 30)'>{outlines_legend(progression)}</g>",
+    drawing: "{lines}<g transform='translate(0 30)'>{outlines_legend(alarms.color, meaning)}</g>",
   }
 }
 
@@ -240,11 +230,12 @@ pub fn draw(world: World, progression: Progression) -> Text {
   left_out = composed.unreachable.map(apart => apart.card)
   widest_card = left_out.map(each_card => each_card.width()).max() else 0
   width = max(max(min_width, title_width), gutter_width + max(placed.width, widest_card) + margin)
+  alarms = Alarms(progression.verdict)
   sections = [
-    heading(world, progression),
-    legend(progression),
+    heading(world, progression, alarms.notice),
+    legend(alarms),
     rows(composed, placed, progression, width),
-    unreachable(left_out, width, captions.alarm_color(progression)),
+    unreachable(left_out, width, alarms.color),
   ]
   var parts = List<Html>(), height = 0
   for section in sections {
