@@ -22,6 +22,16 @@ data Options {
 
 Options is cli.Cli { world as "WORLD", out as "-o --out FILE" }
 
+// Each job is named for what it makes.
+type Job = chart | report | list
+
+// What a job has made, which is yet to be saved or printed.
+type Output { text: Text, exit_code: u8 = 0 }
+
+fn Options.job(self) -> Job {
+  if @check { :report } else if @list { :list } else { :chart }
+}
+
 fn read_source(options: Options) -> Text {
   bytes = io.reader_or_stdin(options.world?.path()).read_all()
   bytes.into_text() else fail parse.Mistake { line: none, message: "the world isn't UTF-8 text" }
@@ -73,8 +83,16 @@ fn warn_of_verdict(world: World, analysis: Progression) {
   }
 }
 
-fn check_ending(world: World, out: Path?) -> u8 {
-  claim if succeeds and result == 0 { walks.is_always_finishable(world) }
+fn make_chart(world: World) -> Output {
+  proved require world.has_distinct_finds()
+
+  analysis = progression.analyze(world)
+  warn_of_verdict(world, analysis)
+  Output { text: svg.draw(world, analysis) }
+}
+
+fn make_report(world: World) -> Output {
+  claim if succeeds and result.exit_code == 0 { walks.is_always_finishable(world) }
 
   if world.end is none {
     fail parse.Mistake {
@@ -84,28 +102,28 @@ fn check_ending(world: World, out: Path?) -> u8 {
   }
 
   checked = report.check(world)
-  io.save_or_print(out, add => add(checked.written(world)))
-  checked.exit_code()
+  Output { text: checked.written(world), exit_code: checked.exit_code() }
 }
 
+fn make_list(world: World) -> Output { Output { text: listing.written(world) } }
+
 fn run(options: Options) -> u8 {
+  job = options.job()
   if options.out is some(out) and holds_a_world(out.path()) {
-    output = if options.check { "report" } else if options.list { "list" } else { "chart" }
-    return cli.report(cli.invalid("keys-and-gates", "--out would replace a world with a {output}"))
+    return cli.report(
+      cli.invalid("keys-and-gates", "--out would replace a world with a {job.name}")
+    )
   }
 
   world = parse.read_world(read_source(options))
-  if options.check { return check_ending(world, options.out?.path()) }
-  if options.list {
-    io.save_or_print(options.out?.path(), add => add(listing.written(world)))
-    return 0
+  output = match job {
+    :chart => make_chart(world)
+    :report => make_report(world)
+    :list => make_list(world)
   }
 
-  analysis = progression.analyze(world)
-  warn_of_verdict(world, analysis)
-  picture = svg.draw(world, analysis)
-  io.save_or_print(options.out?.path(), add => add(picture))
-  0
+  io.save_or_print(options.out?.path(), add => add(output.text))
+  output.exit_code
 }
 
 fn main() -> u8 {
