@@ -1,8 +1,15 @@
-// Both searches for ways back are tested here: by examples, against the model, and as they give up.
+// Ways back are tested here, from each of the two searches to what the command says of them.
+import server/scenarios { CommandResult, read_file, run_command }
 import ./captions { words_of }
+import ./colors
+import ./drawing
+import ./main { with_tool }
 import ./model { Sketch, random_hub, random_lift, random_pits, random_sketch }
 import ./parse { read_world }
 import ./progression
+import ./samples { climb_and_lift, forks, hub_with_pits, tiny }
+
+// Examples
 
 // The way back from the second area, on which both searches have to agree.
 fn way_back_in(source: Str) -> WayBack? {
@@ -113,6 +120,8 @@ test "a gate can be the only way back" {
   expect side_that_needs(world, exploration, regions, GateId(1)) is none
 }
 
+// Against the model
+
 // Compares what each place says of its way back with the model, and returns those notes.
 fn check_ways_back(sketch: Sketch) -> List<Text> {
   world = read_world(sketch.source())
@@ -158,6 +167,8 @@ test "the same goes for a fixed set of hubs, since few random ones have thousand
   set_time_limit(120s)
   for seed in 70..105 { _ = check_ways_back(random_hub(u64(seed))) }
 }
+
+// When a search gives up
 
 test "less effort changes no answer, and ten abilities always get one" (seed: u64) {
   for sketch in [random_hub(seed), random_lift(seed), random_sketch(seed)] {
@@ -225,4 +236,67 @@ test "the same goes for a fixed set of worlds, which has both kinds of doubt" {
   set_time_limit(120s)
   notes = List.filled_by(100, seed => check_doubts(random_lift(u64(seed)))).flat_map(it => it)
   expect notes.has("may have no way back") and notes.has("way back opens by wave 6")
+}
+
+// What the command says
+
+// What an area's box says in its notes.
+fn notes_of(picture: Str, area: Str) -> Text {
+  box = drawing.read(picture).boxes.first_where(box => not box.is_gate and box.title() == area)
+  box?.says("note") else panic("{area} has a box")
+}
+
+test "a drop with no way back gets a warning, and the chart is still drawn" with scenarios {
+  with_tool(() => {
+    expect run_command("-o new.svg", input: "{tiny}area Deep Pit\ndrop B -> Deep Pit")
+      == CommandResult {
+        stderr: "keys-and-gates: warning: entering Deep Pit in wave 2 leaves no way back\n",
+      }
+
+    expect read_file("new.svg") is some(picture) and picture.contains(">no way back<")
+  })
+}
+
+test "there's a warning for each of the model's traps, and no other" (seed: u64) with scenarios {
+  sketch = random_sketch(seed)
+  waves = sketch.waves()
+  warnings = sketch.boxes()
+    .filter(areas => sketch.way_back(areas[0]).starts_with("no way back"))
+    .map(areas => "entering {areas.join(", ")} in wave {waves[areas[0]]} leaves no way back")
+  stderr = warnings.map(warning => "keys-and-gates: warning: {warning}\n").join("")
+  with_tool(() => {
+    expect run_command("-o new.svg", input: sketch.source()) == CommandResult { stderr }
+  })
+}
+
+test "a hub isn't red for having many pits that she can climb out of" with scenarios {
+  with_tool(() => {
+    chart = run_command("", input: hub_with_pits(7))
+    expect notes_of(chart.stdout, "Hub") == "way back opens in wave 2"
+    expect notes_of(chart.stdout, "Right") == "no way back if entered this early"
+    expect chart.stderr == "keys-and-gates: warning: entering Right in wave 1 leaves no way back\n"
+    expect chart.exit_code == 0
+  })
+}
+
+test "a pit with too many routes to try gets a warning that says it may be a trap" with scenarios {
+  set_time_limit(120s)
+  with_tool(() => {
+    expect run_command("", input: forks(3)).stderr.contains("A3 in wave 1 leaves no way back")
+    expect run_command("", input: forks(10)).stderr.contains("A10 in wave 1 leaves no way back")
+    many = run_command("", input: forks(20))
+    expect many.stderr.contains("A20 in wave 1 may leave no way back")
+    expect many.stdout.contains(">may have no way back<") and not many.stdout.contains("back opens")
+  })
+}
+
+test "a way back isn't given too late as if it were certain" with scenarios {
+  set_time_limit(120s)
+  (count, note) = each((10, "way back opens in wave 2"), (20, "way back opens by wave 3"))
+  with_tool(() => {
+    chart = run_command("", input: climb_and_lift(count))
+    expect notes_of(chart.stdout, "A0") == note
+    expect chart.exit_code == 0 and chart.stderr == ""
+    expect drawing.read(chart.stdout).boxes.all(box => box.outline != colors.danger)
+  })
 }
