@@ -101,17 +101,12 @@ pub fn random_pits(seed: u64) -> Sketch {
   Sketch { start: areas[0], areas, finds, links }
 }
 
-// The finds that some gate asks for.
-fn Sketch.asked_for(self) -> Set<Text> {
-  Set.of(@links.flat_map(link => link.key_sets.flat_map(keys => keys)))
-}
-
 // Such a world, filled up to ten abilities with pits that she can climb out of, in any order. Its
 // areas and links are shuffled.
 pub fn random_hub(seed: u64) -> Sketch {
   var rng = random.new(seed), sketch = random_pits(seed)
   hub = "A{1 + rng.below(sketch.areas.size - 1)}"
-  for at in sketch.asked_for().size..10 {
+  for at in sketch.abilities().size..10 {
     (pit, key) = ("P{at}", "I{at}")
     sketch.areas.push(pit)
     sketch.finds.push((pit, key))
@@ -159,6 +154,11 @@ pub fn random_lift(seed: u64) -> Sketch {
 
 pub fn Sketch.finds_in(self, area: Str) -> List<Text> {
   @finds.filter(find => find.0 == area).map(find => find.1)
+}
+
+// The finds that some gate asks for.
+pub fn Sketch.abilities(self) -> Set<Text> {
+  Set.of(@links.flat_map(link => link.key_sets.flat_map(keys => keys)))
 }
 
 pub fn Sketch.gates(self) -> List<Link> { @links.filter(link => not link.key_sets.is_empty()) }
@@ -262,7 +262,7 @@ data Position { area: Text, keys: List<Text>, has_arrived: Bool }
 // start by the `last`. The player has the finds of earlier waves, and those that she walks past.
 fn Sketch.can_go_and_return(self, area: Str, wave: Int, last: Int) -> Bool {
   earlier = @held_in(wave)
-  in_time = @held_in(last).intersection(@asked_for())
+  in_time = @held_in(last).intersection(@abilities())
   var seen = Set<Position>(), next = 0
   seen.add(Position { area: @start, keys: [], has_arrived: false })
   while next < seen.size {

@@ -31,18 +31,15 @@ pub fn in_order(names: [Text]) -> List<Text> {
   Set.of(names).keys().sorted_by(name => name.lower_ascii())
 }
 
-pub fn abilities(game: Sketch) -> List<Text> {
-  in_order(game.links.flat_map(link => link.key_sets.flat_map(keys => keys)))
-}
-
 // The areas that she has been in, from the start.
 pub data Walk { areas: List<Text> }
 
 pub fn Walk.area(self) -> Text { @areas[@areas.size - 1] }
 
 pub fn Walk.holding(self, game: Sketch) -> List<Text> {
+  abilities = game.abilities()
   finds = @areas.flat_map(area => game.finds_in(area))
-  abilities(game).filter(ability => finds.has(ability))
+  in_order(finds.filter(find => abilities.has(find)))
 }
 
 // The better of two walks has the lower rank.
@@ -106,12 +103,12 @@ pub fn fatal_walks(game: Sketch) -> List<Walk> {
 
 // Takes each ability out of the world in turn, and tries to finish.
 pub fn required(game: Sketch) -> List<Text> {
-  abilities(game).filter(ability => {
+  in_order(game.abilities().keys()).filter(ability => {
     finish(Sketch { ..game, finds: game.finds.filter(find => find.1 != ability) }) is none
   })
 }
 
-// The whole report, as the ticket words it.
+// The whole report, as README.md describes it.
 pub fn report(game: Sketch) -> Text {
   entered = best_walks(game).map(walk => walk.area())
   never_entered = in_order(game.areas).filter(area => not entered.has(area)).join(", ")
@@ -121,7 +118,7 @@ pub fn report(game: Sketch) -> Text {
   var lines: List<(Text, Text)> = [
     ("finish", best.areas.join(" -> ")),
     ("required", needed.join(", ")),
-    ("optional", abilities(game).filter(ability => not needed.has(ability)).join(", ")),
+    ("optional", in_order(game.abilities().difference(Set.of(needed)).keys()).join(", ")),
     ("never entered", never_entered),
   ]
 

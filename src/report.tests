@@ -61,7 +61,7 @@ test "the report is the model's, and exits with 0 just when no walk is hopeless"
   _ = check_report(random_game(seed))
 }
 
-test "the same goes for a fixed set of worlds, which has every kind of line" {
+test "the report is the model's in a fixed set of worlds, which has every kind of line" {
   set_time_limit(120s)
   reports = List.filled_by(100, seed => check_report(random_game(u64(seed))))
   expect reports.any(report => report.0 == 0)

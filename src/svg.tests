@@ -150,9 +150,9 @@ fn check_places(sketch: Sketch, drawn: Drawing) {
     == sketch.boxes().map(areas => areas.join(", ")).sorted()
 
   waves = sketch.waves()
-  abilities = sketch.gates().flat_map(gate => gate.key_sets.flat_map(keys => keys))
+  abilities = sketch.abilities()
   pills = places.flat_map(box => box.words_of("ability"))
-  if Set.of(abilities).size <= 9 {
+  if abilities.size <= 9 {
     expect Set.of(pills.map(pill => pill.color)).size == pills.size
   }
 

@@ -149,7 +149,7 @@ test "a way back is promised exactly when one player can walk there and back" (s
   expect notes_from_each_pit(sketch) == check_ways_back(sketch)
 }
 
-test "the same goes for a fixed set of worlds, which has every kind of way back" {
+test "both searches match the model in a fixed set of worlds, which has every kind of way back" {
   set_time_limit(120s)
   sketches = List.filled_by(100, seed => random_pits(u64(seed)))
   notes = sketches.flat_map(sketch => check_ways_back(sketch))
@@ -163,7 +163,8 @@ test "with ten abilities, no way back is in doubt, whatever the order of the lin
   _ = check_ways_back(random_hub(seed))
 }
 
-test "the same goes for a fixed set of hubs, since few random ones have thousands of routes" {
+// Few random hubs have thousands of trips, so these are tried every time.
+test "no way back is in doubt in a fixed set of hubs with ten abilities" {
   set_time_limit(120s)
   for seed in 70..105 { _ = check_ways_back(random_hub(u64(seed))) }
 }
@@ -232,7 +233,7 @@ test "a way back that opens in a wave opens in no earlier one, if the search giv
   _ = check_doubts(random_lift(seed))
 }
 
-test "the same goes for a fixed set of worlds, which has both kinds of doubt" {
+test "a search that gives up says so in a fixed set of worlds, which has both kinds of doubt" {
   set_time_limit(120s)
   notes = List.filled_by(100, seed => check_doubts(random_lift(u64(seed)))).flat_map(it => it)
   expect notes.has("may have no way back") and notes.has("way back opens by wave 6")
