@@ -2,7 +2,7 @@
 import server/scenarios { CommandResult, check_all_or_nothing, read_file, run_command, write_file }
 import ./model { random_sketch }
 import ./player { random_game }
-import ./samples { bog, cave, fall, rope, seal, tiny }
+import ./samples { bog, cave, fall, hub_with_charms, rope, seal, tiny }
 
 pub fn with_tool(scene: fn()) {
   files: [(Str, [u8])] = [("tiny", tiny), ("binary", [255]), ("old.svg", "old")]
@@ -130,6 +130,38 @@ test "one find may be in several key sets" with scenarios {
   })
 }
 
+test "the finish is the walk whose first different name is earlier in lowercase" with scenarios {
+  input = """
+    start Camp
+    end Peak
+    area Camp
+    area Bridge
+    area ash Path
+    area Yard
+    area Zigzag
+    area Peak
+    drop Camp -> Bridge
+    drop Bridge -> Yard
+    drop Yard -> Peak
+    drop Camp -> ash Path
+    drop ash Path -> Zigzag
+    drop Zigzag -> Peak
+    """
+
+  with_tool(() => {
+    expect run_command("--check", input: input)
+      == CommandResult { stdout: "finish: Camp -> ash Path -> Zigzag -> Peak\n" }
+  })
+}
+
+test "a world with too many walks gets no report, and exits with 4" with scenarios {
+  set_time_limit(120s)
+  with_tool(() => {
+    expect run_command("--check", input: hub_with_charms(18))
+      == CommandResult { exit_code: 4, stdout: "unknown: too many walks\n" }
+  })
+}
+
 // The list
 
 test "the list is the same from a file or standard input, printed or saved" with scenarios {
@@ -156,6 +188,33 @@ test "the list is the same from a file or standard input, printed or saved" with
   })
 }
 
+test "a repeated find is listed once, whether or not it's reached" with scenarios {
+  input = """
+    start Ship
+    area Tomb: Crown, Missile
+    area Shaft: Missile, Tank
+    area Ship: Missile
+    area Vault: Crown
+    gate Red Door: Ship <-> Shaft needs Missile
+    """
+
+  expected = """
+    wave 1
+      area Ship: Missile
+    wave 2
+      gate Red Door
+      area Shaft: Tank
+    unreachable
+      area Tomb: Crown
+      area Vault
+
+    """
+
+  with_tool(() => {
+    expect run_command("--list", input: input) == CommandResult { stdout: expected }
+  })
+}
+
 test "the list gives none of the picture's warnings" with scenarios {
   with_tool(() => {
     for input in [rope, seal, seal.replace("end Vault\n", "")] {
@@ -166,6 +225,22 @@ test "the list gives none of the picture's warnings" with scenarios {
 }
 
 // Reading a world, and its mistakes
+
+test "a name may have a #, and is matched whatever its case and spacing" with scenarios {
+  input = """
+    #draft two
+    gate Lock: ROOM #3 -> exit needs brass   KEY # the last door
+    end EXIT
+    start room #3
+    area Room #3: Brass Key
+    area Exit
+    """
+
+  with_tool(() => {
+    expect run_command("--check", input: input)
+      == CommandResult { stdout: "finish: Room #3 -> Exit\nrequired: Brass Key\n" }
+  })
+}
 
 test "a lone carriage return ends a line, even a comment's" with scenarios {
   input = "start A\narea A\r\narea B: Key\rarea C\n# note\rpath A <-> B # back door\rgate Door: B <-> C needs Key\r"
@@ -205,6 +280,14 @@ test "it's a mistake to check a world with no ending, or to end at the start" wi
       exit_code: 1,
       stderr: "keys-and-gates: line 2: the ending can't be the start\n",
     }
+  })
+}
+
+test "a key that no area holds is a mistake, even if another key opens the gate" with scenarios {
+  input = "start Hall\narea Hall: Lamp\narea Cave\ngate Dark: Hall <-> Cave needs Lamp | Torch\n"
+  with_tool(() => {
+    expect run_command("", input: input)
+      == CommandResult { exit_code: 1, stderr: "keys-and-gates: line 4: no area holds \"Torch\"\n" }
   })
 }
 
@@ -286,6 +369,27 @@ test "a world that's piped in isn't replaced by its chart" with scenarios {
   with_tool(() => {
     expect run_command("--out tiny", input: tiny).exit_code == 2
     expect read_file("tiny") == tiny
+  })
+}
+
+test "a world isn't replaced by the chart of another, and can still be listed" with scenarios {
+  keep = """
+    start Gatehouse
+    area Gatehouse: Key
+    area Keep
+    gate Portcullis: Gatehouse <-> Keep needs Key
+
+    """
+
+  with_tool(() => {
+    write_file("keep.world", keep)
+    refused = run_command("--out keep.world", input: "start A\narea A\n")
+    expect refused.exit_code == 2 and refused.stdout == ""
+    expect refused.stderr.contains("would replace a world with a chart")
+    expect read_file("keep.world") == keep
+    expect run_command("keep.world --list") == CommandResult {
+      stdout: "wave 1\n  area Gatehouse: Key\nwave 2\n  gate Portcullis\n  area Keep\n",
+    }
   })
 }
 

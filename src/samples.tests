@@ -88,6 +88,17 @@ pub const bog = """
 
   """
 
+// She may take each charm or leave it, and the ending needs them all.
+pub fn hub_with_charms(count: Int) -> Text {
+  var source = "start Hub\nend Exit\narea Hub\narea Exit\n"
+  for at in 1..=count {
+    source.add("area Nook {at}: Charm {at}\npath Hub <-> Nook {at}\n")
+  }
+
+  charms = List.filled_by(count, at => "Charm {at + 1}")
+  "{source}gate Seal: Hub -> Exit needs {charms.join(" + ")}\n"
+}
+
 // At each fork a player can have one of two keys.
 fn forking_drops(count: Int) -> Text {
   var source = "area A0\n"

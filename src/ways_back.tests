@@ -258,6 +258,28 @@ test "a drop with no way back gets a warning, and the chart is still drawn" with
   })
 }
 
+test "a trap's warning names every area in its box" with scenarios {
+  input = """
+    start Hall
+    area Hall: Lamp
+    area Cave
+    area Bog
+    area Mire: Pearl
+    gate Dark: Hall <-> Cave needs Lamp
+    drop Cave -> Bog
+    path Bog <-> Mire
+    """
+
+  with_tool(() => {
+    expect run_command("--out chart.svg", input: input) == CommandResult {
+      stderr: "keys-and-gates: warning: entering Bog, Mire in wave 2 leaves no way back\n",
+    }
+
+    expect read_file("chart.svg") is some(picture)
+      and notes_of(picture, "Bog, Mire") == "no way back"
+  })
+}
+
 test "there's a warning for each of the model's traps, and no other" (seed: u64) with scenarios {
   sketch = random_sketch(seed)
   waves = sketch.waves()
