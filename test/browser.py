@@ -10,6 +10,8 @@ import sys
 import unicodedata
 from pathlib import Path
 
+from program import run
+
 # The chart is measured for Helvetica or Arial, and Liberation Sans has the same widths.
 has_tools = shutil.which("chromium") and shutil.which("fc-match")
 if not has_tools or not re.search("Helvetica|Arial|Liberation Sans", subprocess.getoutput("fc-match Helvetica")):
@@ -29,9 +31,10 @@ document.body.textContent = JSON.stringify(texts);
 """
 
 
-def view(source):
+def view(lines):
     """Returns each text in the world's chart, with its edges, those of its box or page, and each letter's x."""
-    chart = subprocess.run([os.environ["PROGRAM"]], input=source, capture_output=True, encoding="utf-8", check=True)
+    chart = run(lines)
+    assert chart.code == 0, chart.stderr
     Path("page.html").write_text(f"<meta charset=utf-8><body>{chart.stdout}<script>{MEASURE}</script>", "utf-8")
     options = ["--headless", "--no-sandbox", "--disable-background-networking", "--user-data-dir=profile"]
     page = subprocess.run(["chromium", *options, "--dump-dom", "page.html"], capture_output=True, encoding="utf-8", check=True)
@@ -39,7 +42,7 @@ def view(source):
 
 
 def test_arrow_between_hebrew_names():
-    texts = view("start שער\narea שער: Key\narea בור\ngate Door: שער -> בור needs Key")
+    texts = view(["start שער", "area שער: Key", "area בור", "gate Door: שער -> בור needs Key"])
     [sides] = [text for text in texts if "→" in text["words"]]
     near, arrow, far = [sides["xs"][sides["words"].index(part)] for part in ["שער", "→", "בור"]]
     assert near < arrow < far, "the arrow points at the near side"
@@ -60,7 +63,7 @@ def test_no_name_reorders_the_words_around_it():
 
     visible = [re.escape("".join(char for char in stem if unicodedata.category(char) != "Cf")) for stem in stems]
     name_or_letter = re.compile(f"(?:{'|'.join(visible)})[0-9]{{3}}|[^ ]")
-    texts = view("\n".join(lines))
+    texts = view(lines)
     assert any("softlock from" in text["words"] for text in texts)
     for text in texts:
         letters = [(char, x) for char, x in zip(text["words"], text["xs"]) if unicodedata.category(char) != "Cf"]
@@ -77,7 +80,7 @@ def test_every_letter_has_room():
     lines = [f"world {'Ж' * 60}", "start Hub", "area Hub: Key", "area Far"]
     lines += [f"gate {name}: Hub -> Far needs Key" for name in names]
     lines += [f"area {name}{number}" for number, name in enumerate(names)]
-    texts = view("\n".join(lines)) + view(f"{lines[0]}\nstart A\narea A")
+    texts = view(lines) + view([lines[0], "start A", "area A"])
     assert sum(text["style"] == "heading" for text in texts) == len(names)
     cramped = [text for text in texts if not text["room"][0] <= text["edges"][0] <= text["edges"][1] <= text["room"][1]]
     assert not cramped, f"these stick out: {''.join(sorted({text['words'][0] for text in cramped}))}"

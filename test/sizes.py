@@ -1,30 +1,23 @@
 #!/usr/bin/env python3
-# Runs the built program on worlds of a few hundred areas and up to 200,000 situations.
-import hashlib
+# Times the built program on large worlds. Most have a few hundred areas, and up to 200,000 situations.
 import os
 import random
 import re
-import subprocess
+
+from program import digest, run, texts_in
 
 
-def run(lines, *options):
+def timed(lines, *options):
     """Counts the processor's time and not the clock's, since other scripts run alongside."""
     before = sum(os.times()[2:4])
-    command = [os.environ["PROGRAM"], *options]
-    result = subprocess.run(command, input="\n".join(lines), capture_output=True, text=True, timeout=60)
+    result = run(lines, *options)
     seconds = sum(os.times()[2:4]) - before
     assert seconds < 10, f"it took {seconds:.1f} s"
-
-    # A development build says so when it starts to skip a library's slow checks.
-    return result.returncode, result.stdout, re.sub("(?m)^note: Testing a `require` .*\n", "", result.stderr)
+    return result
 
 
 def times_noted(chart, note):
     return " ".join(re.findall(">([^<]*)</text>", chart)).count(note)  # A long note is wrapped.
-
-
-def digest(chart):
-    return hashlib.sha256(chart.encode()).hexdigest()[:32]
 
 
 def charms(count):
@@ -41,24 +34,24 @@ def rooms(count, has_keys=False):
 def test_the_limit():
     lines = rooms(386) + [f"path R{at} <-> R{at + 1}" for at in range(385)]
     lines += ["area Pit", f"gate Lid: R0 -> Pit needs {charms(3)}"]  # With these 64, there are 200,000.
-    code, report, _ = run(lines, "--check")
+    code, report, _ = timed(lines, "--check")
     assert code == 3 and report.endswith("""
 never entered: Lost
 softlock: R0 -> Pit
   walk: R0 -> Nook 0 -> R0 -> Nook 1 -> R0 -> Nook 2 -> R0 -> Pit
   holding: Charm 0, Charm 1, Charm 2
 """), report
-    code, chart, warnings = run(lines)
+    code, chart, warnings = timed(lines)
     assert (code, warnings) == (0, "keys-and-gates: warning: softlock: R0 -> Pit\n")
     assert ">softlock from R0<" in chart and "#ff7070" in chart and "not checked" not in chart
 
     lines += ["area Vault", f"gate Lock: R0 -> Vault needs {charms(9)}"]
-    assert run(lines, "--check") == (4, "unknown: too many walks\n", "")
-    code, chart, warnings = run(lines)
+    assert timed(lines, "--check") == (4, "unknown: too many walks\n", "")
+    code, chart, warnings = timed(lines)
     assert (code, warnings) == (0, "keys-and-gates: warning: the ending was not checked, since there are too many walks\n")
     assert "not checked" in chart and "#ff7070" not in chart
 
-    code, listed, warnings = run(lines, "--list")
+    code, listed, warnings = timed(lines, "--list")
     assert (code, warnings) == (0, "") and listed.endswith("""
 wave 2
   gate Lid
@@ -73,20 +66,20 @@ unreachable
 
 def test_hundreds_of_required_abilities():
     lines = rooms(380, has_keys=True) + [f"gate Door: R{at} -> R{at + 1} needs Key {at}" for at in range(379)]
-    assert run(lines, "--check") == (0, f"""\
+    assert timed(lines, "--check") == (0, f"""\
 finish: {" -> ".join(f"R{at}" for at in range(380))}
 required: {", ".join(sorted(f"Key {at}" for at in range(379)))}
 optional: {charms(9).replace(" +", ",")}
 never entered: Lost
 """, "")
-    assert run(lines)[::2] == (0, "")
+    assert timed(lines)[::2] == (0, "")
 
 
 def test_every_room_joined_to_every_other():
     lines = rooms(300) + [f"path R{first} <-> R{second}" for first in range(300) for second in range(first)]
-    code, report, _ = run(lines, "--check")
+    code, report, _ = timed(lines, "--check")
     assert code == 0 and report.startswith("finish: R0 -> R299\noptional: ")
-    assert run(lines)[::2] == (0, "")
+    assert timed(lines)[::2] == (0, "")
 
 
 def test_forking_drops_with_no_way_back():
@@ -98,7 +91,7 @@ def test_forking_drops_with_no_way_back():
     lines += [f"area A{at}: Z{at}\ndrop A{at - 1} -> A{at}" for at in range(7, 281)]
     lines += [f"gate Climb: A280 -> A0 needs {' | '.join(f'X{at} + Y{at}' for at in range(1, 7))}"]
     lines += ["area Lost", f"gate Seal: Lost -> A0 needs {' + '.join(f'Z{at}' for at in range(7, 281))}"]
-    code, chart, warnings = run(lines)
+    code, chart, warnings = timed(lines)
     assert (code, warnings) == (0, "") and times_noted(chart, "no way back if entered this early") == 292
 
 
@@ -110,7 +103,7 @@ def chain_of_doors(length, end):
 
 
 def test_a_chain_of_doors():
-    code, chart, warnings = run(chain_of_doors(300, end=300))
+    code, chart, warnings = timed(chain_of_doors(300, end=300))
     assert (code, warnings) == (0, "keys-and-gates: warning: softlock: R150 -> Well\n")
     assert digest(chart) == "bee825e671f6a5eb965737fa425c89dd"  # As it was when it took minutes.
 
@@ -120,7 +113,7 @@ def test_a_chain_of_doors_with_too_many_trips():
     lines = chain_of_doors(300, end=160) + ["area Ledge 0", "drop R161 -> Ledge 0", "area Lost"]
     for at in range(1, 21):
         lines += [f"area Ledge {at}: Charm {at - 1}", *(f"drop Ledge {above} -> Ledge {at}" for above in range(at))]
-    code, chart, _ = run([*lines, f"gate Seal: Lost -> Sky needs {charms(20)}"])
+    code, chart, _ = timed([*lines, f"gate Seal: Lost -> Sky needs {charms(20)}"])
     assert code == 0 and times_noted(chart, "way back opens in wave 301") == 151
 
 
@@ -138,14 +131,14 @@ def forks_and_vaults(forks, length, end):
 
 
 def test_forks_with_vaults():
-    code, chart, warnings = run(forks_and_vaults(9, length=250, end=250))
+    code, chart, warnings = timed(forks_and_vaults(9, length=250, end=250))
     assert (code, warnings) == (0, "")
     assert digest(chart) == "350a72b9aff0f5431fdd944ef7fe7f7e"  # As it was when it took minutes.
 
 
 def test_forks_with_too_many_trips():
     # All but one of the forks lie past the ending.
-    code, chart, warnings = run(forks_and_vaults(16, length=140, end=1))
+    code, chart, warnings = timed(forks_and_vaults(16, length=140, end=1))
     assert (code, warnings) == (0, "") and times_noted(chart, "may have no way back") == 172
 
 
@@ -181,10 +174,10 @@ def long_descent(rng):
 
 def test_descents_within_the_limit_are_quick_and_certain():
     worlds = [long_descent(random.Random(seed)) for seed in range(24)]
-    within = [lines for lines in worlds if run(lines, "--check")[0] != 4]
+    within = [lines for lines in worlds if timed(lines, "--check")[0] != 4]
     assert len(within) > 12
     for lines in within:
-        code, chart, _ = run(lines)
+        code, chart, _ = timed(lines)
         assert code == 0 and times_noted(chart, "way back") > 0
         assert times_noted(chart, "may have no way back") == times_noted(chart, "opens by wave") == 0
 
@@ -195,9 +188,29 @@ def test_ten_abilities_leave_no_doubt():
     lines = ["start Top", "area Top", "area Bottom"]
     lines += [f"area {room}: Charm {at % 10}" for floor in floors[1:-1] for at, room in enumerate(floor)]
     lines += [f"drop {upper} -> {lower}" for pair in zip(floors, floors[1:]) for upper in pair[0] for lower in pair[1]]
-    code, chart, warnings = run([*lines, f"gate Climb: Bottom -> Top needs {charms(10)}"])
+    code, chart, warnings = timed([*lines, f"gate Climb: Bottom -> Top needs {charms(10)}"])
     assert code == 0 and times_noted(chart, "no way back if entered this early") == 289
     assert warnings.count(" leaves no way back\n") == 289 and "may" not in warnings
+
+
+def test_thousands_of_areas():
+    # Each ability is ten areas on from the last, behind a gate that's back at the start.
+    lines = ["start Room 0"]
+    for room in range(2000):
+        wing, step = divmod(room, 10)
+        lines.append(f"area Room {room}" + (f": Ability {wing}" if step == 9 else ""))
+        if step > 0:
+            lines.append(f"path Room {room - 1} <-> Room {room}")
+        elif wing > 0:
+            lines.append(f"gate Gate {wing}: Room 0 <-> Room {room} needs Ability {wing - 1}")
+
+    code, chart, _ = timed(lines)
+    assert code == 0
+    texts = texts_in(chart)
+    assert (None, "2,000 areas · 200 waves · up to 1 goal open at once · 0 of 199 gates bypassable") in texts
+    assert [words for style, words in texts if style == "ability"] == [f"Ability {n}" for n in range(199)]
+    assert ("treasure", "Ability 199") in texts  # No gate asks for the last one.
+    assert texts.count(("note", "long return to wave 1")) == 197
 
 
 def test_listing_thousands_of_gates():
@@ -211,7 +224,7 @@ def test_listing_thousands_of_gates():
         if at < 299:
             lines += [f"gate On: R{at} <-> R{at + 1} needs Key {at}"]
             expected += "  gate On\n"
-    assert run(lines, "--list") == (0, expected, "")
+    assert timed(lines, "--list") == (0, expected, "")
 
 
 test_the_limit()
@@ -224,4 +237,5 @@ test_forks_with_vaults()
 test_forks_with_too_many_trips()
 test_descents_within_the_limit_are_quick_and_certain()
 test_ten_abilities_leave_no_doubt()
+test_thousands_of_areas()
 test_listing_thousands_of_gates()

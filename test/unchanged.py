@@ -1,10 +1,7 @@
 #!/usr/bin/env python3
 # A world without an ending gets the same chart and warnings as it did before there were endings.
 # Most digests are of what the program printed then, so only a ticket that changes it may change them.
-import hashlib
-import os
-import re
-import subprocess
+from program import digest, run
 
 
 class Dice:
@@ -70,23 +67,19 @@ def steep_world(dice):
     return [*lines, f"gate Climb: A{count - 1} -> A0 needs {needs}"]
 
 
-def digest(make_world, count, notes):
-    printed = b""
-    for seed in range(count):
-        source = "\n".join(make_world(Dice(seed))).encode()
-        result = subprocess.run([os.environ["PROGRAM"]], input=source, capture_output=True, check=True)
-
-        # A development build says so when it starts to skip a library's slow checks.
-        printed += result.stdout + re.sub(b"(?m)^note: Testing a `require` .*\n", b"", result.stderr)
-    assert all(note.encode() in printed for note in notes)
-    return hashlib.sha256(printed).hexdigest()[:32]
+def digest_of(make_world, count, notes):
+    results = [run(make_world(Dice(seed))) for seed in range(count)]
+    assert all(result.code == 0 for result in results)
+    printed = "".join(result.stdout + result.stderr for result in results)
+    assert all(note in printed for note in notes)
+    return digest(printed)
 
 
 digests = [
-    digest(mixed_world, 200, ["leaves no way back", "this early", "long return to", "bypassable via", "out of reach"]),
-    digest(forking_world, 8, ["this early", "way back opens"]),
-    digest(forking_world_with_ledges, 8, ["may leave no way back", "way back opens"]),
-    digest(steep_world, 20, ["may leave no way back", "this early"]),
+    digest_of(mixed_world, 200, ["leaves no way back", "this early", "long return to", "bypassable via", "out of reach"]),
+    digest_of(forking_world, 8, ["this early", "way back opens"]),
+    digest_of(forking_world_with_ledges, 8, ["may leave no way back", "way back opens"]),
+    digest_of(steep_world, 20, ["may leave no way back", "this early"]),
 ]
 assert digests == [
     "e090868c99f025bf3d2c9b91fc9aac09",
