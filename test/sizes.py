@@ -5,6 +5,7 @@ import random
 import re
 
 from program import digest, run, texts_in
+from shapes import fork, ledges
 
 
 def timed(lines, *options):
@@ -82,17 +83,37 @@ def test_every_room_joined_to_every_other():
     assert timed(lines)[::2] == (0, "")
 
 
+def forks_and_drops(forks, length, end, has_vaults=False):
+    """The climb needs both keys of some fork, so no route opens it. Each opens its own choice of vaults."""
+    lines = ["start A0", f"end A{end}", "area A0", "area Lost"]
+    for at in range(1, forks + 1):
+        lines += [f"area A{at}"]
+        if has_vaults:
+            lines += [f"area V{at}", f"gate Vault {at}: A{length - 1} <-> V{at} needs X{at}"]
+        lines += fork(at, rooms=("X Room ", "Y Room "))
+    lines += [f"area A{at}: Z{at}\ndrop A{at - 1} -> A{at}" for at in range(forks + 1, length + 1)]
+    lines += [f"gate Climb: A{length} -> A0 needs {' | '.join(f'X{at} + Y{at}' for at in range(1, forks + 1))}"]
+    return lines + [f"gate Seal: Lost -> A0 needs {' + '.join(f'Z{at}' for at in range(forks + 1, length + 1))}"]
+
+
 def test_forking_drops_with_no_way_back():
-    # The climb needs both keys of some fork, so each box's search for a way back tries every route.
-    lines = ["start A0", "end A280", "area A0"]
-    for at in range(1, 7):
-        lines += [f"area A{at}", f"area L{at}: X{at}", f"area R{at}: Y{at}"]
-        lines += [f"drop A{at - 1} -> {side}{at}\ndrop {side}{at} -> A{at}" for side in "LR"]
-    lines += [f"area A{at}: Z{at}\ndrop A{at - 1} -> A{at}" for at in range(7, 281)]
-    lines += [f"gate Climb: A280 -> A0 needs {' | '.join(f'X{at} + Y{at}' for at in range(1, 7))}"]
-    lines += ["area Lost", f"gate Seal: Lost -> A0 needs {' + '.join(f'Z{at}' for at in range(7, 281))}"]
+    lines = forks_and_drops(6, length=280, end=280)
     code, chart, warnings = timed(lines)
     assert (code, warnings) == (0, "") and times_noted(chart, "no way back if entered this early") == 292
+
+
+def test_forks_with_vaults():
+    code, chart, warnings = timed(forks_and_drops(9, length=250, end=250, has_vaults=True))
+    assert (code, warnings) == (0, "")
+
+    # The digest guards the whole picture, in which no box below the start has a way back in time.
+    assert digest(chart) == "350a72b9aff0f5431fdd944ef7fe7f7e"
+
+
+def test_forks_with_too_many_trips():
+    # All but one of the forks lie past the ending.
+    code, chart, warnings = timed(forks_and_drops(16, length=140, end=1, has_vaults=True))
+    assert (code, warnings) == (0, "") and times_noted(chart, "may have no way back") == 172
 
 
 def chain_of_doors(length, end):
@@ -105,41 +126,16 @@ def chain_of_doors(length, end):
 def test_a_chain_of_doors():
     code, chart, warnings = timed(chain_of_doors(300, end=300))
     assert (code, warnings) == (0, "keys-and-gates: warning: softlock: R150 -> Well\n")
-    assert digest(chart) == "bee825e671f6a5eb965737fa425c89dd"  # As it was when it took minutes.
+
+    # The digest guards the whole picture, with the wave in which each room's way back opens.
+    assert digest(chart) == "bee825e671f6a5eb965737fa425c89dd"
 
 
 def test_a_chain_of_doors_with_too_many_trips():
     # Ledges that she may skip lie past the ending, so they add trips but no situations.
-    lines = chain_of_doors(300, end=160) + ["area Ledge 0", "drop R161 -> Ledge 0", "area Lost"]
-    for at in range(1, 21):
-        lines += [f"area Ledge {at}: Charm {at - 1}", *(f"drop Ledge {above} -> Ledge {at}" for above in range(at))]
-    code, chart, _ = timed([*lines, f"gate Seal: Lost -> Sky needs {charms(20)}"])
+    keys = [None, *(f"Charm {at}" for at in range(20))]
+    code, chart, _ = timed(chain_of_doors(300, end=160) + ledges("R161", "Sky", keys))
     assert code == 0 and times_noted(chart, "way back opens in wave 301") == 151
-
-
-def forks_and_vaults(forks, length, end):
-    """Each route through the forks opens its own choice of vaults, and none opens the climb."""
-    lines = ["start A0", f"end A{end}", "area A0", "area Lost"]
-    for at in range(1, forks + 1):
-        lines += [f"area A{at}", f"area V{at}", f"gate Vault {at}: A{length - 1} <-> V{at} needs X{at}"]
-        for side in "XY":
-            room = f"{side} Room {at}"
-            lines += [f"area {room}: {side}{at}", f"drop A{at - 1} -> {room}", f"drop {room} -> A{at}"]
-    lines += [f"area A{at}: Z{at}\ndrop A{at - 1} -> A{at}" for at in range(forks + 1, length + 1)]
-    lines += [f"gate Climb: A{length} -> A0 needs {' | '.join(f'X{at} + Y{at}' for at in range(1, forks + 1))}"]
-    return lines + [f"gate Seal: Lost -> A0 needs {' + '.join(f'Z{at}' for at in range(forks + 1, length + 1))}"]
-
-
-def test_forks_with_vaults():
-    code, chart, warnings = timed(forks_and_vaults(9, length=250, end=250))
-    assert (code, warnings) == (0, "")
-    assert digest(chart) == "350a72b9aff0f5431fdd944ef7fe7f7e"  # As it was when it took minutes.
-
-
-def test_forks_with_too_many_trips():
-    # All but one of the forks lie past the ending.
-    code, chart, warnings = timed(forks_and_vaults(16, length=140, end=1))
-    assert (code, warnings) == (0, "") and times_noted(chart, "may have no way back") == 172
 
 
 def long_descent(rng):
@@ -156,7 +152,7 @@ def long_descent(rng):
         lines += [f"area {below}: K{at}"]
         if at in forks:
             lines += [f"area V{at}", f"gate Vault: A{length - 1} <-> V{at} needs X{at}"]
-            lines += [f"area {side}{at}: {side}{at}\ndrop {above} -> {side}{at}\ndrop {side}{at} -> {below}" for side in "XY"]
+            lines += fork(at, rooms="XY")
         else:
             lines += [[
                 f"drop {above} -> {below}",
@@ -231,10 +227,10 @@ test_the_limit()
 test_hundreds_of_required_abilities()
 test_every_room_joined_to_every_other()
 test_forking_drops_with_no_way_back()
-test_a_chain_of_doors()
-test_a_chain_of_doors_with_too_many_trips()
 test_forks_with_vaults()
 test_forks_with_too_many_trips()
+test_a_chain_of_doors()
+test_a_chain_of_doors_with_too_many_trips()
 test_descents_within_the_limit_are_quick_and_certain()
 test_ten_abilities_leave_no_doubt()
 test_thousands_of_areas()

@@ -1,7 +1,8 @@
 #!/usr/bin/env python3
-# A world without an ending gets the same chart and warnings as it did before there were endings.
-# Most digests are of what the program printed then, so only a ticket that changes it may change them.
+# Guards the charts and warnings of 236 worlds without an ending, byte for byte. Change a digest only
+# when you mean to change what's printed. Each kind of world says what its digest guards.
 from program import digest, run
+from shapes import fork, ledges
 
 
 class Dice:
@@ -20,6 +21,7 @@ def key_set(numbers):
 
 
 def mixed_world(dice):
+    # This guards the layout and the wording of ordinary charts.
     count = 2 + dice.below(14)
     lines = ["start A0", *(f"area A{at}: K{at}, Coin {dice.below(4)}" for at in range(count))]
     for at in range(1, 2 * count):
@@ -34,29 +36,26 @@ def mixed_world(dice):
 
 
 def forking_world(dice):
-    # Few routes, if any, have the keys to the climb. These were pinned again when their doubts were settled.
+    # This guards the shared search's ways back, where few trips, if any, have the keys to the climb.
     count = 10 + dice.below(3)
     lines = ["start A0", "area A0"]
     for at in range(1, count + 1):
-        lines += [f"area A{at}", f"area B{at}: Z{at}", f"area L{at}: X{at}", f"area R{at}: Y{at}"]
-        lines += [f"path A{at} <-> B{at}", f"drop L{at} -> A{at}", f"drop R{at} -> B{at}"]
-        lines += [f"drop A{at - 1} -> L{at}", f"drop {'B' if at > 1 and dice.below(2) else 'A'}{at - 1} -> R{at}"]
+        lines += [f"area A{at}", f"area B{at}: Z{at}", f"path A{at} <-> B{at}"]
+        lines += fork(at, tops="AB" if at > 1 and dice.below(2) else "AA", bottoms="AB")
     pairs = [f"X{at} + Y{at} + Z{at}" for at in range(1, count + 1)]
     route = " + ".join(f"{'XY'[dice.below(2)]}{at}" for at in range(1, count + 1))
     return [*lines, f"gate Climb: A{count} -> A0 needs {' | '.join([*pairs, route])}"]
 
 
 def forking_world_with_ledges(dice):
-    # Ledges that she may skip make too many trips to follow them all. So the order in which each box
-    # tries its routes decides whether it gives up.
-    lines = forking_world(dice) + ["area Ledge 0: K0", "drop A10 -> Ledge 0", "area Lost"]
-    for at in range(1, 21):
-        lines += [f"area Ledge {at}: K{at}", *(f"drop Ledge {above} -> Ledge {at}" for above in range(at))]
-    return [*lines, f"gate Seal: Lost -> A0 needs {key_set(range(21))}"]
+    # This guards the order in which the fallback search tries a pit's trips, which decides whether it
+    # gives up. The ledges make too many trips for the shared search.
+    return forking_world(dice) + ledges("A10", "A0", [f"K{at}" for at in range(21)])
 
 
 def steep_world(dice):
-    # Drops lead into the middle of areas that paths join, which changes how many routes are tried.
+    # This guards how the fallback search counts trips, where drops lead into the middle of areas that
+    # paths join.
     count = 60
     lines = ["start A0", *(f"area A{at}: K{at}" for at in range(count))]
     for at in range(1, 3 * count):
