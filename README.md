@@ -1,16 +1,24 @@
 # Keys and Gates Chart
 
-Condenses a game world into an SVG chart of what unlocks what. It shows how many goals are open at
-once, which gates can be bypassed, where the player has a long way back, and what can't be reached.
+This command helps a game designer see how her world unlocks. You list your areas, the gates between
+them and the abilities that open those gates, and it draws an SVG chart of what unlocks what. The
+chart shows how many goals are open at once, which gates can be bypassed, where the player has a long
+way back, and what can't be reached. It can also check whether the game can always be finished.
 
-    stet build
-    tmp/main examples/lantern-deep.world --out tmp/chart.svg
+## Drawing a chart
 
-Without a file it reads standard input, and without `--out` it prints the chart. It exits with 1
-for a mistake in the world, and with 2 for a bad option or a file that it can't read or write.
-`--out` won't replace a file that holds a valid world, but a draft with a mistake isn't protected.
+Build the command with `stet build`, and then give it a world. Run these examples from the project's
+top folder. What follows each `$` is the command, and the lines below it are what it prints.
 
-## Listing a world
+    $ tmp/main examples/little-cave.world --out tmp/chart.svg
+    keys-and-gates: warning: softlock: Tunnel -> Pit
+
+Open tmp/chart.svg in a browser to see the chart. The warning says that a player who drops into the
+Pit too soon can't finish the game. For a larger chart, try examples/lantern-deep.world.
+
+## Writing a world
+
+A world is a text file, whose lines may come in any order. This is examples/little-cave.world:
 
     world Little Cave                # The title is optional.
     start Entrance
@@ -18,24 +26,22 @@ for a mistake in the world, and with 2 for a bad option or a file that it can't 
 
     area Entrance: Lamp              # An area, and what can be found in it.
     area Tunnel
-    area Pit: Claw, Old Coin
-    area Shrine: Bomb
+    area Ledge: Rope
+    area Pit: Key, Old Coin
+    area Shrine
+    area Vault: Crown
 
-    path Entrance <-> Tunnel         # Free in both directions.
-    drop Tunnel -> Pit               # Free, and one way.
-    gate Wall: Pit -> Entrance needs Claw
-    gate Door: Tunnel <-> Shrine needs Lamp + Claw | Bomb
+    path Entrance <-> Tunnel         # A path is free in both directions.
+    drop Tunnel -> Pit               # A drop is free, and goes one way.
+    gate Dark: Tunnel <-> Ledge needs Lamp
+    gate Climb: Pit -> Entrance needs Rope
+    gate Door: Tunnel <-> Shrine needs Lamp + Key | Crown
+    gate Seal: Entrance <-> Vault needs Crown
 
-A gate is one way with `->`, and two ways with `<->`. `+` means "and" and `|` means "or", so Door
-opens with both Lamp and Claw, or with Bomb alone. Finds aren't counted, so `Shard + Shard` is a
-mistake: give each piece its own name. One find may be in several of a gate's key sets.
-
-Lines may come in any order, and may end with LF, CR LF or a lone CR. A `#` starts a comment only at
-the start of a line or as a word by itself, so "Room #3" is a name.
-
-Names may have spaces, and their case doesn't matter, except that Turkish dotted and dotless I
-aren't matched across case: "Işık" and "IŞIK" are two names. They can't contain `:`, `,`, `+`, `|`,
-`->` or " needs ", and an area's name can't begin or end with the word "needs".
+Anything that an area holds is a **find**, and a find that some gate needs is an **ability**. A gate
+is one way with `->`, and two ways with `<->`. `+` means "and" and `|` means "or", so Door opens with
+both Lamp and Key, or with Crown alone. Each of those choices is a **key set**. Finds aren't counted,
+so `Shard + Shard` is a mistake: give each piece its own name.
 
 ## Reading the chart
 
@@ -43,13 +49,10 @@ In each **wave** the player goes everywhere that the finds of earlier waves let 
 assume that she can go back to any area that she has reached, as with a respawn.
 
 - **Rounded boxes** are a wave's new areas, merged where they're freely connected with no gate
-  between them. Colored finds are abilities. A box that's cut off by a drop says when its way back
-  opens, or that there's none that one player can walk without a respawn. That makes it red, in a
-  world without an ending. A way back is for a player who enters the box in its own wave.
-- **"Way back opens in wave 3"** names the first wave that allows it. With ten abilities or fewer,
-  no way back is left in doubt. With more, the search may give up. If it has found a way back, but
-  gave up on an earlier wave, the box says "way back opens **by** wave 3", with no red and no
-  warning. If it has found none, the box says "may have no way back", and counts as having none.
+  between them. Colored finds are abilities.
+- **A box that's cut off by a drop** says when its way back opens, or that there's none that one
+  player can walk without a respawn. "Way back opens in wave 3" names the first wave that allows it,
+  for a player who enters the box in its own wave.
 - **Gates** hang beneath the abilities that open them. A gray key isn't used, since its key set is
   complete too late, or the gate never opens. A gate with no line below it leads nowhere new.
 - **Dashed gates** are bypassable: both sides can still be reached if that one gate is walled up.
@@ -58,25 +61,26 @@ assume that she can go back to any area that she has reached, as with a respawn.
   freely connected with the start.
 - **The hatched panel** has the gates that never open, and the areas and finds that are out of reach.
 
-**In a world with an ending,** its box is marked like the start's, and red means something else. A
-box is red exactly when a softlock leads into it, and says from where. Each softlock gets a warning,
-and a missing way back doesn't. If no walk gets to the ending, the heading and a warning say "can't
-be finished". The exit code is still 0. The next section defines these words. Shared boxes, ways
-back and "bypassable" go on past the ending, as waves do.
+**Red boxes** show where a player can get stuck. In a world without an ending, a box is red if it has
+no way back.
+
+In a world with an ending, the ending's box is marked like the start's. A box is then red exactly
+when a softlock leads into it, and says from where. Each softlock gets a warning, and a missing way
+back doesn't. If no walk gets to the ending, the heading and a warning say "can't be finished". The
+next section defines these words.
 
 ## Checking the ending
 
-    tmp/main my.world --check
+`--check` prints a report in place of the chart. The world needs an `end` line.
 
-This prints a report in place of the chart, or saves it with `--out`. The world needs an `end` line.
-
-    finish: Top -> Side -> Top -> Pit -> Top -> Exit
-    required: Key, Rope
-    optional: Boots
-    never entered: Attic
-    softlock: Top -> Pit
-      walk: Top -> Pit
-      holding: Key
+    $ tmp/main examples/little-cave.world --check
+    finish: Entrance -> Tunnel -> Ledge -> Tunnel -> Pit -> Entrance -> Tunnel -> Shrine
+    required: Key, Lamp, Rope
+    optional: Crown
+    never entered: Vault
+    softlock: Tunnel -> Pit
+      walk: Entrance -> Tunnel -> Pit
+      holding: Key, Lamp
 
 The report follows one player, who **walks** from the start a passage at a time, and never respawns.
 She takes every find in each area that she's in, and stops when she enters the ending.
@@ -90,30 +94,26 @@ She takes every find in each area that she's in, and stops when she enters the e
 - A `softlock` is a step such that, on some walk, she could still finish before it and can't after
   it. Each pair of areas is listed once, with the best such walk and her abilities after it.
 
-Names are ordered by their lowercase forms, and a line whose list is empty is left out. It exits
-with 0 if the game can be finished and has no softlock, and otherwise with 3.
-
-**The limit.** A *situation* is an area together with the abilities that she holds there. If she can
-be in more than 200,000, the report is only `unknown: too many walks`, and it exits with 4. The
-chart then has no red, and says "not checked" in its heading and a warning. Each ability that she's
-free to take or leave can double the number, so 300 areas allow about 9 of those. Within the limit,
-a few hundred areas are checked in under a second, or in 4 s and 1 GB if each is joined to every
-other. Gates that need hundreds of keys each can take much longer.
+The command exits with 0 if the game can be finished and has no softlock. Otherwise it exits with 3,
+as it does for Little Cave, or with 4 if the world is too large to check.
 
 ## Listing the waves
 
-    tmp/main my.world --list
+`--list` prints the chart as plain text in place of the picture. Compare two lists with `diff` to see
+what else moved when you moved a door or an upgrade.
 
-This prints the chart as plain text in place of the picture, or saves it with `--out`. Compare two
-lists with `diff` to see what else moved when you moved a door or an upgrade.
-
+    $ tmp/main examples/little-cave.world --list
     wave 1
-      area Hall: Lamp
-      area Yard
+      area Entrance: Lamp
+      area Pit: Key, Old Coin
+      area Tunnel
     wave 2
       gate Dark
-      gate Fence (bypassable)
-      area Cave: Claw, Old Coin
+      gate Door
+      area Ledge: Rope
+      area Shrine
+    wave 3
+      gate Climb (bypassable)
     unreachable
       gate Seal
       area Vault: Crown
@@ -125,18 +125,105 @@ lists with `diff` to see what else moved when you moved a door or an upgrade.
 - `unreachable` has the gates that never open and the areas that no wave reaches. It's left out if
   there are none.
 
-Names are ordered as in the report, and gates with the same name keep the world's order. An `end`
-line isn't needed, and changes nothing. It gives no warnings and exits with 0, apart from mistakes
-and trouble with files, which are handled as for the picture. Giving both `--list` and `--check` is
-a bad option.
+## What's proved, and what's only tested
 
-## What's proved, and what's tested
+A rule that's proved holds for every world, and the compiler checks that. A rule that's only tested
+has held for the examples and the random worlds that the tests try.
+
+- **In the chart and the list,** it's proved that each area, find and gate is in the earliest wave
+  that can reach or open it, and that a gate is marked as bypassable exactly when both of its sides
+  can be reached without it. In the chart, it's also proved that a gate that opens is below all the
+  abilities of one of its key sets.
+- **In the report,** it's proved that one player can take each walk, that each softlock is real and
+  none is left out, and that the exit code is 0 exactly when she can always finish. Nothing is proved
+  of a world that's too large to check.
+- **The rest is only tested.** That includes reading your file, writing the SVG and the text, ways
+  back, long returns, red boxes, warnings, the `required` and `optional` abilities, and that the list
+  leaves no find out.
+
+The waves allow respawns, so they don't prove that one player can walk somewhere. Use `--check` for
+that. [The details](#the-proofs-and-tests-in-detail) are below.
+
+## The fine print
+
+### Files and exit codes
+
+Without a file the command reads standard input. `--out` saves the chart, the report or the list,
+and without it they're printed. `--out` won't replace a file that holds a valid world, but a draft
+with a mistake isn't protected.
+
+| It exits with | When |
+|-|-|
+| 0 | It made the chart or the list, whatever the warnings, or `--check` found that she can always finish. |
+| 1 | The world has a mistake. Under `--check`, a missing ending is one. |
+| 2 | It can't read or write a file, or an option is bad, such as `--list` together with `--check`. |
+| 3 | `--check` found a softlock, or that the game can't be finished. |
+| 4 | `--check` found too many walks. |
+
+### Lines and names
+
+Lines may end with LF, CR LF or a lone CR. A `#` starts a comment only at the start of a line or as a
+word by itself, so "Room #3" is a name.
+
+Names may have spaces, and their case doesn't matter, except that Turkish dotted and dotless I
+aren't matched across case: "Işık" and "IŞIK" are two names. They can't contain `:`, `,`, `+`, `|`,
+`->` or " needs ", and an area's name can't begin or end with the word "needs". Gates may share a
+name, and one find may be in several of a gate's key sets.
+
+The report and the list order names by their lowercase forms, and gates with the same name keep the
+world's order. The report leaves out a line whose list is empty.
+
+### Past the ending
+
+The chart goes on past the ending, with its waves, shared boxes, ways back and "bypassable". The
+report's walks stop there, and have no respawns, so it can say that an area is never entered although
+the chart gives it a wave. The list gives no warnings, and an `end` line changes nothing in it.
+
+### When a search gives up
+
+With ten abilities or fewer, no way back is left in doubt. With more, the search may give up. If it
+has found a way back, but gave up on an earlier wave, the box says "way back opens **by** wave 3",
+with no red and no warning. If it has found none, the box says "may have no way back", and counts as
+having none.
+
+The report has a limit too. A *situation* is an area together with the abilities that she holds
+there. If she can be in more than 200,000, the report is only `unknown: too many walks`. The chart
+then has no red, and says "not checked" in its heading and a warning. Each ability that she's free to
+take or leave can double the number, so 300 areas allow about 9 of those.
+
+### How long it takes
+
+A few hundred areas within the limit on situations are answered within ten seconds, and usually in
+under one. That doesn't cover gates that need hundreds of keys each, or a picture with thousands of
+gates. Nor do the ten seconds cover forks that lie past the ending, which the limit doesn't count
+although ways back still go there. For those worlds, go by the times below.
+
+| The chart of | Takes about |
+|-|-|
+| a chain of 300 doors, with a fall, a pit and a lift | 0.1 s, and 1 s for 1,000 doors |
+| 279 areas with nine forks | 0.1 s |
+| 300 areas with nine forks, where each of the rest drops into all those below | 2 s and 250 MB |
+| a run of 300 drops, with a needed ability on each | 0.1 s, and 4 s for 1,000 |
+| 300 areas with 12 to 20 forks, where the search gives up | 3 to 5 s |
+| 90 doors, each with a dead end that holds an ability, and then 11 forks | 5 s, and 11 s for 12 forks |
+| 300 drops that each fork | 15 s |
+| 300 areas that each have a needed ability, and drop into all those below | 25 s |
+| a typical world of 1,000 areas | 0.1 s, and 10 to 20 s for 10,000 |
+| 3,000 gates among 300 areas | 5 s, and over a minute for 10,000 |
+
+`--check` has none of these costs. Within the limit, it checks a few hundred areas in under a second,
+or in 4 s and 1 GB if each is joined to every other. Gates that need hundreds of keys each can take
+much longer.
+
+`--list` takes about a second at most for 10,000 gates among 300 areas, or for a chain of 1,000, but
+25 s for 10,000 areas that each have a gate of their own.
+
+### The proofs and tests in detail
 
 In the chart and the list, "can be reached" allows respawns and going on past the ending, as
-src/reach.stet defines it. So a wave or a bypass doesn't prove that one player can walk there. Only
-the report proves that.
+src/reach.stet defines it.
 
-**Proved of the chart,** in src/rules.stet, src/chart.stet and src/progression.stet:
+**These are proved of the chart,** in src/rules.stet, src/chart.stet and src/progression.stet:
 
 - A gate that opens is drawn below all the abilities of one of its key sets, and below every find
   from an earlier wave.
@@ -149,7 +236,7 @@ the report proves that.
 - Each area belongs to exactly one box, which is shown once, in the earliest wave that can reach
   that area.
 
-**Proved of the report,** unless it says "too many walks". src/report.stet states these, and
+**These are proved of the report,** unless it says "too many walks". src/report.stet states them, and
 src/walks.stet defines a walk.
 
 - One player can take each walk in it, step by step. `finish` gets to the ending, and is `impossible`
@@ -158,8 +245,8 @@ src/walks.stet defines a walk.
   softlock is left out.
 - The exit code is 0 exactly when no walk leaves her unable to finish.
 
-**Proved of the list,** in src/listing.stet. Its waves are defined as the chart's are, so the two
-give each area and each gate the same wave.
+**These are proved of the list,** in src/listing.stet. Its waves are defined as the chart's are, so
+the two give each area and each gate the same wave.
 
 - Every gate and every area is listed, and only under the first wave that can pass or reach it. It's
   under `unreachable` exactly when no wave can.
@@ -167,7 +254,7 @@ give each area and each gate the same wave.
 - A find is listed only in an area that holds it, and only in the earliest wave that can reach it,
   or under `unreachable` if none can.
 
-**Where the proofs stop.** They cover what the command works out, and not these:
+**The proofs cover what the command works out,** and not these:
 
 - reading your file, including which areas each path, drop and gate joins
 - writing the SVG or the text, including the names of areas and gates, and the size of each box
@@ -175,8 +262,8 @@ give each area and each gate the same wave.
   finished", and the warnings. To rely on the proofs about softlocks, use `--check`.
 - when a search gives up, and how long it takes
 
-**Only tested.** On random worlds, and on a fixed set that has every kind of note, tests read the
-finished SVG back and compare it with a slow model. That covers:
+**The picture is only tested.** On random worlds, and on a fixed set that has every kind of note,
+tests read the finished SVG back and compare it with a slow model. That covers:
 
 - the rules above, as they're drawn
 - which areas share a box, and which box a find is in
@@ -204,30 +291,7 @@ Reading a world, its mistakes, saving the chart and odd names are tested by exam
 and line endings by random ones too. Where Chromium is installed, a script checks that Latin, Greek
 and Cyrillic names stay in their boxes, and that a right-to-left name can't turn a gate's arrow
 around. Text is measured for Helvetica or Arial, so a name can still stick out in a wider font, or
-if it has unusually wide symbols.
+if it has unusually wide symbols. Another script runs this page's examples.
 
-**Checked for every chart.** Each line joins a higher box to a lower one, or else the command stops
-with no chart.
-
-## How long it takes
-
-A few hundred areas within the limit on situations are answered within ten seconds, and usually in
-under one. That doesn't cover gates that need hundreds of keys each, or a picture with thousands of
-gates. Nor do the ten seconds cover forks that lie past the ending, which the limit doesn't count
-although ways back still go there. For those worlds, go by the times below.
-
-| The chart of | Takes about |
-|-|-|
-| a chain of 300 doors, with a fall, a pit and a lift | 0.1 s, and 1 s for 1,000 doors |
-| 279 areas with nine forks | 0.1 s |
-| 300 areas with nine forks, where each of the rest drops into all those below | 2 s and 250 MB |
-| a run of 300 drops, with a needed ability on each | 0.1 s, and 4 s for 1,000 |
-| 300 areas with 12 to 20 forks, where the search gives up | 3 to 5 s |
-| 90 doors, each with a dead end that holds an ability, and then 11 forks | 5 s, and 11 s for 12 forks |
-| 300 drops that each fork | 15 s |
-| 300 areas that each have a needed ability, and drop into all those below | 25 s |
-| a typical world of 1,000 areas | 0.1 s, and 10 to 20 s for 10,000 |
-| 3,000 gates among 300 areas | 5 s, and over a minute for 10,000 |
-
-`--check` has none of these costs. `--list` takes about a second at most for 10,000 gates among 300
-areas, or for a chain of 1,000, but 25 s for 10,000 areas that each have a gate of their own.
+**One rule is checked for every chart.** Each line joins a higher box to a lower one, or else the
+command stops with no chart.
